@@ -1,0 +1,108 @@
+// Reads a digest file: what sha256sum prints, with a comment that records the time of the run.
+import time
+import ./lines { Line, Mistake }
+
+// One night's run. `digests` maps the printable path of each output to its lowercase digest.
+pub data Run { recorded_at: Moment, digests: Map<Text, Text> }
+
+data Output { path: Text, digest: Text }
+
+const hex_digits = ascii_set("0123456789abcdefABCDEF")
+
+pub fn parse(file: [u8]) -> Run {
+  // Half a line could pass for an output with a shorter path.
+  if not file.is_empty() and not file.ends_with("\n") {
+    fail Mistake { reason: "the last line has no line ending, so the file may be cut short" }
+  }
+
+  var recorded_at: Moment? = none, digests = Map<Text, Text>()
+  for line in lines.split(file) {
+    if not line.is_comment() {
+      output = parse_output(line)
+      if digests.get(output.path) is some(earlier) and earlier != output.digest {
+        fail line.mistake("{output.path} is listed already, with another digest")
+      }
+
+      digests[output.path] = output.digest
+    } else if parse_time(line) is some(moment) {
+      if recorded_at is not none { fail line.mistake("the run's time is given twice") }
+      recorded_at = moment
+    }
+  }
+
+  Run {
+    recorded_at: recorded_at else fail Mistake {
+      reason: "the run's time is missing: add a line such as # time: 2027-01-07T02:00:00Z",
+    },
+    digests,
+  }
+}
+
+// Returns none for any other comment.
+fn parse_time(comment: Line) -> Moment? {
+  words = try comment.bytes.trim().strip_prefix("#")
+  value = try words.trim().strip_prefix("time:")
+  moment = time.parse(value.trim())
+    else fail comment.mistake("expected a time such as 2027-01-07T02:00:00Z")
+  if moment < Moment.epoch() { fail comment.mistake("the run's time is before 1970") }
+  moment
+}
+
+fn parse_output(line: Line) -> Output {
+  // sha256sum starts a line with a backslash if it had to escape the path.
+  is_escaped = line.bytes.starts_with(`\`)
+  entry = if is_escaped { line.bytes[1..] } else { line.bytes }
+  digest = entry[..entry.skip(0, hex_digits)]
+  rest = entry[digest.size..]
+  if digest.is_empty() or not (rest.starts_with("  ") or rest.starts_with(" *")) {
+    fail line.mistake("expected a digest in hex, two spaces and a path")
+  }
+
+  var name = copy rest[2..]
+  if is_escaped {
+    name = unescape(name) else fail line.mistake("the path has a backslash that escapes nothing")
+  }
+
+  shown = printable(name)
+  path = lines.without_leading_dot(shown)
+  if path.is_empty() { fail line.mistake("the path is missing") }
+  Output { path, digest: digest.utf8_lossy().lower_ascii() }
+}
+
+fn unescape(written: [u8]) -> List<u8>? {
+  var name = List<u8>(), at = 0
+  while at < written.size {
+    if written[at] == '\\' {
+      name.push(match try written.get(at + 1) {
+        '\\' => '\\'
+        'n' => '\n'
+        'r' => '\r'
+        else => return none
+      })
+
+      at += 2
+    } else {
+      name.push(written[at])
+      at += 1
+    }
+  }
+
+  name
+}
+
+// A file's name can hold any bytes. This spells it as one line that's safe to put in a mail, and
+// spells no two names alike, so the rest of the program can know an output by that spelling.
+fn printable(name: [u8]) -> Text {
+  var shown = "", at = 0
+  while at < name.size {
+    if name.decode_char(at) is some((char, size)) and not char.is_unsafe_to_print() {
+      if char == '\\' { shown.add(`\\`) } else { shown.push_char(char) }
+      at += size
+    } else {
+      shown.add("\\x{Int(name[at]).hex(2)}")
+      at += 1
+    }
+  }
+
+  shown
+}
