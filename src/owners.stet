@@ -1,0 +1,111 @@
+// Reads the owner list, and finds who owns a path.
+import smtp
+import ./lines { Line, Mistake }
+
+pub type Email = Text where smtp.Address.parse(it) is not none
+
+pub type Owner = maintainer(Email) | nobody
+
+pub data OwnerList {
+  sender: Email,
+  unowned_to: Email,        // who gets the report of unowned paths
+  rules: Map<Text, Email>,  // each file or folder, without a final slash, and its maintainer
+}
+
+// A rule covers the path that it names, and everything below that.
+spec fn covers(rule: Str, path: Str) -> Bool {
+  path.bytes.starts_with(rule.bytes) and (path.size == rule.size or path[rule.size] == '/')
+}
+
+pub fn OwnerList.owner_of(self, path: Str) -> Owner {
+  // A path is unowned only if no rule covers it.
+  claim (result is :nobody) == every rule, _ in @rules { not covers(rule, path) }
+
+  // Otherwise the longest rule that covers it decides.
+  claim every rule, email in @rules {
+    if covers(rule, path)
+        and every other, _ in @rules { not covers(other, path) or other.size <= rule.size } {
+      result == :maintainer(email)
+    }
+  }
+
+  for end in reverse 0..path.size + 1 {
+    invariant every rule, _ in @rules { not covers(rule, path) or rule.size < end }
+    prove every rule, _ in @rules {
+      if covers(rule, path) and rule.size == end { rule.bytes == path.bytes[..end] }
+    }
+
+    if (end == path.size or path[end] == '/') and @rules.get(path[..end]) is some(email) {
+      return :maintainer(email)
+    }
+  }
+
+  :nobody
+}
+
+pub fn parse(file: [u8]) -> OwnerList {
+  var sender: Email? = none, unowned_to: Email? = none, rules = Map<Text, Email>()
+
+  // A maintainer whose address is written in different cases still gets just one mail.
+  var first_spellings = Map<Text, Email>()
+  for line in lines.split(file) {
+    if line.is_comment() { continue }
+    (label, email) = parse_line(line)
+    if label == "from:" {
+      if sender is not none { fail line.mistake("from: is given twice") }
+      sender = email
+    } else if label == "unowned:" {
+      if unowned_to is not none { fail line.mistake("unowned: is given twice") }
+      unowned_to = email
+    } else {
+      path = parse_path(line, label)
+      maintainer = first_spellings.get_or_insert(email.lower_ascii(), email)
+      if rules.get(path) is some(earlier) and earlier != maintainer {
+        fail line.mistake("{path} already belongs to {earlier}")
+      }
+
+      rules[path] = maintainer
+    }
+  }
+
+  OwnerList {
+    sender: sender else fail missing("the sender", "from: nightly@example.org"),
+    unowned_to: unowned_to
+      else fail missing("the address for unowned paths", "unowned: release@example.org"),
+    rules,
+  }
+}
+
+fn missing(what: Str, example: Str) -> Mistake {
+  Mistake { reason: "{what} is missing: add a line such as {example}" }
+}
+
+// Splits a line into its last word, which is an address, and what comes before that.
+fn parse_line(line: Line) -> (Text, Email) {
+  text = line.bytes.utf8() else fail line.mistake("the line isn't UTF-8")
+  spaced = text.trim().replace("\t", " ")
+  (label, some(address)) =
+    spaced.cut_last(' ') else fail line.mistake("expected a path and then an address")
+  email = Email.of(address) else fail line.mistake("{address} isn't a mail address")
+  (label.trim(), email)
+}
+
+// Without quotes, a space or a star is more likely a second maintainer or a wildcard, and such a
+// rule would quietly match nothing.
+fn parse_path(line: Line, label: Str) -> Text {
+  quoted = label.strip_prefix("\"")?.strip_suffix("\"")
+  if quoted is none and label.has(' ') {
+    fail line.mistake("expected one path and one address (put a path with spaces in quotes)")
+  }
+
+  if quoted is none and label.has('*') {
+    fail line.mistake("there are no wildcards: name a file or a folder")
+  }
+
+  path = lines.without_leading_dot(quoted else label).trim_suffix("/")
+  if path == "" or path == "." {
+    fail line.mistake("name a file or a folder (unowned: gets whatever no rule covers)")
+  }
+
+  path
+}

@@ -1,0 +1,80 @@
+const header = "from: nightly@x.org\nunowned: release@x.org\n"
+
+fn owner(rules: Str, path: Str) -> Text {
+  match parse("{header}{rules}").owner_of(path) {
+    :maintainer(email) => email
+    :nobody => "nobody"
+  }
+}
+
+fn mistake_in(file: [u8]) -> Mistake? {
+  _ = parse(file) catch mistake { return mistake }
+  none
+}
+
+test "reads the sender, the address for unowned paths and the rules" {
+  list = parse("# owners\r\n{header}\n  ./bin/ \t ann@x.org \r\nREADME bob@x.org")
+  expect list.sender == "nightly@x.org" and list.unowned_to == "release@x.org"
+  expect list.rules.map((path, email) => "{path}={email}") == ["bin=ann@x.org", "README=bob@x.org"]
+}
+
+test "the longest rule wins, in whatever order the rules come" {
+  rules = each("lib/ ann@x.org\nlib/ssl bob@x.org\n", "lib/ssl/ bob@x.org\nlib ann@x.org\n")
+  expect owner(rules, "lib/a.so") == "ann@x.org"
+  expect owner(rules, each("lib/ssl", "lib/ssl/deep/b.so")) == "bob@x.org"
+}
+
+test "a rule covers only whole names, from the start of the path" {
+  expect owner("lib ann@x.org", each("library/a", "lib.so", "usr/lib/a", "/lib/a", "Lib/a", "li"))
+    == "nobody"
+  expect owner("/usr/é ann@x.org", "/usr/é/ü") == "ann@x.org"
+  expect owner("", "a") == "nobody"
+}
+
+test "quotes let a path hold anything" {
+  path = each("my docs", "a*", "#notes", "from:")
+  expect owner("\"{path}\" ann@x.org", "{path}/a") == "ann@x.org"
+}
+
+test "an address in another case is the same maintainer" {
+  expect owner("a Ann@X.org\nb ann@x.org\nb ANN@X.ORG\n", each("a", "b")) == "Ann@X.org"
+}
+
+test "a path can't have two maintainers" {
+  expect mistake_in("{header}bin ann@x.org\n./bin/ bob@x.org\n")
+    == Mistake { line_number: 4, reason: "bin already belongs to ann@x.org" }
+}
+
+test "a line that isn't a rule is refused" {
+  line = each(
+    "bin",
+    "ann@x.org",
+    "bin ann",
+    "bin <ann@x.org>",
+    "bin ann@x.org,bob@x.org",
+    "bin ann@x.org bob@x.org",
+    "bin ann@x.org\rBcc:eve@x.org",
+    "*.deb ann@x.org",
+    ". ann@x.org",
+    "./ ann@x.org",
+    "/ ann@x.org",
+    "\"\" ann@x.org",
+    "from: other@x.org",
+    "unowned: other@x.org",
+  )
+  expect mistake_in("{header}{line}\n")?.line_number == 3
+  expect mistake_in(concat([[0xff], " ann@x.org"]))?.reason == "the line isn't UTF-8"
+}
+
+test "both addresses are required" {
+  expect mistake_in("unowned: release@x.org")
+    == Mistake { reason: "the sender is missing: add a line such as from: nightly@example.org" }
+  expect mistake_in("from: nightly@x.org")?.reason
+    == "the address for unowned paths is missing: add a line such as unowned: release@example.org"
+}
+
+test "a damaged list is read or refused, without a panic" (position: u16, byte: u8) {
+  var file = concat([header, "./bin/ ann@x.org\n\"a é\"\tbob@x.org\r\n"])
+  file[Int(position) % file.size] = byte
+  _ = mistake_in(file)
+}
