@@ -31,6 +31,7 @@ pub fn OwnerList.owner_of(self, path: Str) -> Owner {
 
   for end in reverse 0..path.size + 1 {
     invariant every rule, _ in @rules { not covers(rule, path) or rule.size < end }
+
     prove every rule, _ in @rules {
       if covers(rule, path) and rule.size == end { rule.bytes == path.bytes[..end] }
     }

@@ -1,0 +1,67 @@
+// Finds the outputs that differ between two runs.
+import ./digests { Run }
+
+pub type Change = changed(was: Text, now: Text) | vanished(was: Text) | new(now: Text)
+
+pub data Drift { path: Text, change: Change }
+
+// An output that only one of the runs has counts as drifted too.
+pub spec fn has_drifted(previous: Run, current: Run, path: Text) -> Bool {
+  previous.digests.get(path) != current.digests.get(path)
+}
+
+// The entry names the right kind of change, with the digests that the runs recorded.
+pub spec fn is_accurate(entry: Drift, previous: Run, current: Run) -> Bool {
+  before = previous.digests.get(entry.path)
+  after = current.digests.get(entry.path)
+  match entry.change {
+    :changed(was, now) => before == was and after == now and was != now
+    :vanished(was) => before == was and after is none
+    :new(now) => before is none and after == now
+  }
+}
+
+pub spec fn lists(entries: [Drift], path: Text) -> Bool { entries.any(entry => entry.path == path) }
+
+// The result is sorted by path, so it doesn't depend on the order in which a job wrote its lines.
+pub fn compare(previous: Run, current: Run) -> List<Drift> {
+  claim every entry in result { is_accurate(entry, previous, current) }
+  claim result.all_distinct(entry => entry.path)
+  claim every path: Text { has_drifted(previous, current, path) == lists(result, path) }
+
+  var found = List<Drift>()
+  for path, was in previous.digests {
+    invariant found.all_distinct(entry => entry.path)
+    invariant every entry in found {
+      previous.digests.has(entry.path) and not _rest.has(entry.path)
+    }
+
+    invariant every done, _ in previous.digests {
+      if not _rest.has(done) and has_drifted(previous, current, done) { lists(found, done) }
+    }
+
+    match current.digests.get(path) {
+      none => found.push(Drift { path, change: :vanished(was) })
+      some(now) => if now != was { found.push(Drift { path, change: :changed(was, now) }) }
+    }
+  }
+
+  for path, now in current.digests {
+    invariant found.all_distinct(entry => entry.path)
+    invariant every entry in found {
+      previous.digests.has(entry.path) or not _rest.has(entry.path)
+    }
+
+    invariant every done: Text {
+      if (previous.digests.has(done) or not _rest.has(done))
+          and has_drifted(previous, current, done) {
+        lists(found, done)
+      }
+    }
+
+    if not previous.digests.has(path) { found.push(Drift { path, change: :new(now) }) }
+  }
+
+  found.sort_by(entry => entry.path[..])
+  found
+}

@@ -1,0 +1,19 @@
+fn run_of(listing: Str) -> Run { digests.parse("# time: 2027-01-07T02:00:00Z\n{listing}") }
+
+test "finds changed, vanished and new outputs, in order of path" {
+  expect compare(run_of("11  z\n22  same\n33  gone\n"), run_of("22  same\n44  z\n55  added\n")) == [
+    Drift { path: "added", change: :new("55") },
+    Drift { path: "gone", change: :vanished("33") },
+    Drift { path: "z", change: :changed("11", "44") },
+  ]
+}
+
+test "another order or spelling isn't drift" {
+  expect compare(run_of("ab  x\ncd  y\n"), run_of("CD *y\nab  ./x\n")) == []
+  expect compare(run_of(""), run_of("")) == []
+}
+
+test "a renamed output has vanished and is new" {
+  expect compare(run_of("11  a\n"), run_of("11  b\n"))
+    == [Drift { path: "a", change: :vanished("11") }, Drift { path: "b", change: :new("11") }]
+}

@@ -1,0 +1,48 @@
+// Groups what drifted into one report for each owner.
+import ./digests { Run }
+import ./drift { Drift, has_drifted, is_accurate, lists }
+import ./owners { Owner, OwnerList }
+
+pub data Report { owner: Owner, entries: List<Drift> }
+
+pub fn group(previous: Run, current: Run, owner_list: OwnerList) -> List<Report> {
+  // An output whose digest is unchanged is in no report.
+  claim every report in result {
+    every entry in report.entries {
+      has_drifted(previous, current, entry.path) and is_accurate(entry, previous, current)
+    }
+  }
+
+  // Every output that drifted is in a report. It's in just one, and only once, since that report is
+  // its owner's, nobody has two, and none repeats a path.
+  claim every path: Text {
+    if has_drifted(previous, current, path) { result.any(report => lists(report.entries, path)) }
+  }
+
+  claim every report in result {
+    every entry in report.entries { owner_list.owner_of(entry.path) == report.owner }
+  }
+
+  claim result.all_distinct(report => report.owner)
+  claim every report in result { report.entries.all_distinct(entry => entry.path) }
+
+  // Nobody gets a report with nothing in it.
+  claim every report in result { report.entries.size > 0 }
+
+  drifted = drift.compare(previous, current)
+  by_owner = drifted.group_by(entry => owner_list.owner_of(entry.path))
+  prove every owner, entries in by_owner { entries.all_distinct(entry => entry.path) } by {
+    filter_keeps_paths_distinct(drifted, entry => owner_list.owner_of(entry.path) == owner)
+  }
+
+  by_owner.map((owner, entries) => Report { owner, entries })
+}
+
+proof fn filter_keeps_paths_distinct(entries: [Drift], keep: fn(Drift) -> Bool) {
+  require entries.all_distinct(entry => entry.path)
+  claim entries.filter(keep).all_distinct(entry => entry.path)
+
+  if entries.size > 0 {
+    filter_keeps_paths_distinct(entries[..entries.size - 1], keep)
+  }
+}

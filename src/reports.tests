@@ -1,0 +1,21 @@
+fn grouped(previous: Str, current: Str) -> List<(Owner, List<Text>)> {
+  reports = group(
+    digests.parse("# time: 2027-01-06T02:00:00Z\n{previous}"),
+    digests.parse("# time: 2027-01-07T02:00:00Z\n{current}"),
+    owners.parse("from: n@x.org\nunowned: ann@x.org\na ann@x.org\nb bob@x.org\nc ANN@x.org\n"),
+  )
+  reports.map(report => (report.owner, report.entries.map(entry => entry.path)))
+}
+
+test "a maintainer has one report for all of their paths, and unowned paths have their own" {
+  expect grouped("11  a/1\n11  b/1\n11  c/1\n", "22  a/1\n22  b/1\n11  d\n") == [
+    (:maintainer("ann@x.org"), ["a/1", "c/1"]),
+    (:maintainer("bob@x.org"), ["b/1"]),
+    (:nobody, ["d"]),
+  ]
+}
+
+test "a maintainer with no drift has no report" {
+  expect grouped("11  a\n11  b\n", "11  a\n22  b\n") == [(:maintainer("bob@x.org"), ["b"])]
+  expect grouped("11  a\n", "11  a\n") == []
+}
