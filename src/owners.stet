@@ -4,6 +4,10 @@ import ./lines { Line, Mistake }
 
 pub type Email = Text where smtp.Address.parse(it) is not none
 
+pub fn address(email: Email) -> smtp.Address {
+  smtp.Address.parse(email) else panic("an Email is a valid address")
+}
+
 pub type Owner = maintainer(Email) | nobody
 
 pub data OwnerList {
@@ -42,6 +46,13 @@ pub fn OwnerList.owner_of(self, path: Str) -> Owner {
   }
 
   :nobody
+}
+
+pub fn OwnerList.recipient_for(self, owner: Owner) -> Email {
+  match owner {
+    :maintainer(email) => email
+    :nobody => @unowned_to
+  }
 }
 
 pub fn parse(file: [u8]) -> OwnerList {
@@ -85,9 +96,9 @@ fn missing(what: Str, example: Str) -> Mistake {
 fn parse_line(line: Line) -> (Text, Email) {
   text = line.bytes.utf8() else fail line.mistake("the line isn't UTF-8")
   spaced = text.trim().replace("\t", " ")
-  (label, some(address)) =
+  (label, some(word)) =
     spaced.cut_last(' ') else fail line.mistake("expected a path and then an address")
-  email = Email.of(address) else fail line.mistake("{address} isn't a mail address")
+  email = Email.of(word) else fail line.mistake("{word} isn't a mail address")
   (label.trim(), email)
 }
 

@@ -1,0 +1,67 @@
+// Turns a run's reports into finished mail.
+import codec
+import sha256
+import smtp
+import time
+import ./digests { Run }
+import ./owners { Email, Owner, OwnerList }
+import ./reports { Report }
+import ./wording
+
+// `text` is the whole message, with its headers and CR LF line endings.
+pub data Message { sender: Email, recipient: Email, date: Moment, id: Text, text: Text }
+
+// With no ports, this can't see the clock, a random number or the machine, so the same inputs
+// always give the same bytes.
+pub fn compose(previous: Run, current: Run, owner_list: OwnerList) -> List<Message> uses nothing {
+  // No two messages share an identifier.
+  claim result.all_distinct(message => message.id)
+
+  // Each report becomes one message, addressed to its owner.
+  spec expected = reports.group(previous, current, owner_list)
+  claim result.size == expected.size
+  claim every at, report in expected {
+    result[at].recipient == owner_list.recipient_for(report.owner)
+  }
+
+  reports.group(previous, current, owner_list)
+    .map(report => write(report, previous.recorded_at, current.recorded_at, owner_list))
+}
+
+fn write(
+  report: Report,
+  previous_run_at: Moment,
+  run_at: Moment,
+  owner_list: OwnerList,
+) -> Message {
+  recipient = owner_list.recipient_for(report.owner)
+  body = wording.body(report, previous_run_at, run_at)
+
+  // Many mailboxes hide a message whose identifier they've seen. If a rerun has something else to
+  // say, as after a fix to the owner list, the fingerprint keeps that from being hidden.
+  fingerprint = codec.hex(sha256.sha256("{owner_list.sender}\n{recipient}\n{body}")[..8])
+  id = identifier(report.owner, "{time.date(run_at)}.{fingerprint}@{domain_of(owner_list.sender)}")
+  mail = smtp.Mail {
+    sender: smtp.Mailbox { name: "", address: owners.address(owner_list.sender) },
+    to: [smtp.Mailbox { name: "", address: owners.address(recipient) }],
+    subject: wording.subject(report, run_at),
+    text: body,
+    headers: [smtp.Header { name: "Auto-Submitted", value: "auto-generated" }],
+    message_id: id,
+  }
+
+  var text = ""
+  mail.write(run_at, fingerprint, edit text) catch e { panic("a report isn't valid mail: {e}") }
+  Message { sender: owner_list.sender, recipient, date: run_at, id, text }
+}
+
+// An identifier starts with its owner's whole address, and not with a hash of it, so two owners
+// can't collide. It's in hex because an identifier can't hold all that an address can.
+fn identifier(owner: Owner, run_part: Str) -> Text {
+  match owner {
+    :maintainer(email) => "{codec.hex(email)}.{run_part}"
+    :nobody => "unowned.{run_part}"
+  }
+}
+
+fn domain_of(email: Email) -> Text { email.cut_last('@').1 else panic("an address has a domain") }
