@@ -1,6 +1,8 @@
-// Where finished messages go.
+// Hands finished messages to an mbox file or an SMTP relay.
 import extra/mbox
+import server/mail
 import ./messages { Message }
+import ./owners
 
 // An mbox file has LF line endings. Its separator line has the run's time, like the Date header.
 pub fn mbox_entry(message: Message) -> List<u8> {
@@ -13,4 +15,61 @@ pub fn mbox_entry(message: Message) -> List<u8> {
 
   mbox.write(stored, edit entry)
   entry
+}
+
+// Why the relay didn't confirm a message. If `is_relays_fault`, the next would fare no better.
+data Setback { description: Text, is_relays_fault: Bool }
+
+// Returns a line for each message that the relay didn't confirm. One maintainer's bad address
+// doesn't hold up the others' mail.
+pub fn send_all(relay: mail.Relay, batch: [Message]) -> List<Text> {
+  // If there's nothing to report, each message was sent, and none had a setback.
+  claim if result.is_empty() { send.calls.size == batch.size and send never failed }
+
+  var session = mail.new_session(relay, mail.Options {}), problems = List<Text>()
+  for at, message in batch {
+    send(edit session, message) catch setback {
+      problems.push("{message.recipient}: {setback.description}")
+
+      // Trying a wrong password once for each maintainer could lock the account.
+      if setback.is_relays_fault {
+        for skipped in batch[at + 1..] { problems.push("{skipped.recipient}: not sent: not tried") }
+        break
+      }
+    }
+  }
+
+  session.close()
+  problems
+}
+
+// This sends the text that a dry run would save, so the library adds no date or identifier.
+fn send(edit session: mail.Session, message: Message) {
+  sent = session.send_raw(
+    owners.address(message.sender),
+    [owners.address(message.recipient)],
+    mail.RawOptions {},
+    (edit body) => body.write(message.text),
+  ) catch e {
+    fail Setback { description: "not sent: {e}", is_relays_fault: false }
+  }
+
+  match sent {
+    :accepted(_) => {}
+    :outcome_unknown(receipt) => fail setback_of("may or may not have been sent", receipt)
+    :rejected(receipt) | :retry(receipt) | :partly_accepted(receipt) =>
+      fail setback_of("not sent", receipt)
+  }
+}
+
+fn setback_of(outcome: Str, receipt: mail.Receipt) -> Setback {
+  reason = if receipt.connect_error is some(why) {
+    "couldn't connect to the relay: {why}"
+  } else if receipt.code != 0 {
+    "the relay answered {receipt.code} {receipt.message}".trim()
+  } else {
+    "the exchange with the relay broke off at the {receipt.stage.name.replace("_", " ")} step"
+  }
+
+  Setback { description: "{outcome}: {reason}", is_relays_fault: receipt.is_server_fault }
 }

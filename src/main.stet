@@ -1,7 +1,9 @@
-// The command: reads the three input files, and writes the run's messages to an mbox file.
+// The command: reads the three input files, and sends the run's messages or saves them.
 import cli
 import io
+import settings
 import system
+import server/mail
 import ./delivery
 import ./digests
 import ./lines { Mistake }
@@ -13,14 +15,15 @@ data Options {
   previous: cli.File,    // last night's digests
   current: cli.File,     // tonight's digests
   owner_list: cli.File,  // who maintains which paths
-  dry_run: cli.File,     // write the messages to this mbox file, and send nothing
+  dry_run: cli.File?,    // write the messages to this mbox file, and send nothing
+  no_tls: Bool,          // talk to a relay on this machine without TLS
 }
 
 Options is cli.Cli {
   previous as "PREVIOUS", current as "CURRENT", owner_list as "OWNERS", dry_run as "--dry-run MBOX"
 }
 
-type Failure = bad_input(Text) | not_delivered(Text)
+type Failure = bad_input(Text) | not_delivered(List<Text>)
 
 fn load<T: Owned>(file: cli.File, parse: fn([u8]) -> T fails Mistake) -> T {
   contents = io.read(file.path()) catch e { fail Failure.bad_input(e.unquoted()) }
@@ -45,7 +48,7 @@ fn read_messages(options: Options) -> List<Message> {
   messages.compose(previous, current, owner_list)
 }
 
-fn save_mbox(options: Options, mbox: Path, mail: [Message]) {
+fn save_mbox(options: Options, mbox: Path, batch: [Message]) {
   {
     for input in [options.previous.path(), options.current.path(), options.owner_list.path()] {
       if io.is_same_file(mbox, input) {
@@ -53,27 +56,51 @@ fn save_mbox(options: Options, mbox: Path, mail: [Message]) {
       }
     }
 
-    io.save_or_print(mbox, add => for message in mail { add(delivery.mbox_entry(message)) })
+    io.save_or_print(mbox, add => for message in batch { add(delivery.mbox_entry(message)) })
   } catch io.Error(e) {
-    fail Failure.not_delivered(e.unquoted())
+    fail Failure.not_delivered([e.unquoted()])
   }
 }
 
-fn run(options: Options) {
-  mail = read_messages(options)
-  save_mbox(options, options.dry_run.path(), mail)
+fn configured_relay(no_tls: Bool) -> mail.Relay {
+  relay = if no_tls { mail.relay_plain("SMTP") } else { mail.relay("SMTP") }
+  if settings.has("SMTP_LOGIN") { relay.with_login_from_env("SMTP_LOGIN") } else { relay }
 }
 
-fn complain(exit_code: u8, message: Str) -> u8 {
-  io.report(exit_code, "driftmail: {system.unquoted_line(message)}")
+// The settings are checked even when there's no mail, so a mistake shows before it matters.
+fn send(options: Options, batch: [Message]) {
+  relay = configured_relay(options.no_tls) catch e { fail Failure.bad_input(e.operator_message()) }
+  problems = delivery.send_all(relay, batch)
+  if not problems.is_empty() { fail Failure.not_delivered(problems) }
 }
+
+fn run(options: Options) {
+  // A dry run sends nothing.
+  claim if options.dry_run is not none { send never called }
+  claim never uses network except [send]
+
+  batch = read_messages(options)
+  if options.dry_run is some(mbox) {
+    save_mbox(options, mbox.path(), batch)
+  } else {
+    send(options, batch)
+  }
+}
+
+fn complain(problem: Str) { Log.line("driftmail: {system.unquoted_line(problem)}") }
 
 fn main() -> u8 {
   options = cli.read<Options>("driftmail") catch e { return cli.report(e) }
   run(options) catch failure {
-    return match failure {
-      :not_delivered(message) => complain(1, message)
-      :bad_input(message) => complain(2, message)
+    match failure {
+      :not_delivered(problems) => {
+        for problem in problems { complain(problem) }
+        return 1
+      }
+      :bad_input(problem) => {
+        complain(problem)
+        return 2
+      }
     }
   }
 

@@ -1,18 +1,19 @@
 // These tests run the real main on a simulated machine.
 import extra/mbox
 import server/scenarios {
-  CommandResult, check_all_or_nothing, check_concurrent, move_clock, read_file, run_command,
-  write_file,
+  CommandResult, checkpoint, mail_relay_address, set_peer, start_command, wait,
+  check_all_or_nothing, check_concurrent, move_clock, read_file, run_command, write_file,
 }
 
 const last_night = "# time: 2027-01-06T02:00:00Z\n"
 const tonight = "# time: 2027-01-07T02:00:00Z\n"
 const addresses = "from: nightly@x.org\nunowned: release@x.org\n"
+const real_run = "old new owners"
 const dry_run = "old new owners --dry-run out"
 
 // Ann, Bob and the unowned paths each have drift. Cy has none.
 fn with_tool(scene: fn()) {
-  scenarios.run(main, autostart: false, () => {
+  scenarios.run(main, autostart: false, settings: ["SMTP={mail_relay_address("smtp")}"], () => {
     write_file("old", "{last_night}11  bin/tool\n22  lib/gone.so\n33  doc/index\n")
     write_file("new", "{tonight}44  bin/tool\n33  doc/index\n55  stray\n")
     write_file("owners", "{addresses}bin ann@x.org\nlib bob@x.org\ndoc cy@x.org\n")
@@ -117,5 +118,101 @@ test "two dry runs at once act as if one ran after the other" with scenarios {
   with_tool(() => {
     write_file("others", addresses)
     check_concurrent(dry_run, "old new others --dry-run out")
+  })
+}
+
+// What the relay has received, with an mbox file's line endings.
+fn received(since: scenarios.Checkpoint) -> List<Text> {
+  since.outgoing_calls("MAIL").map(call => call.binary.utf8_lossy().replace("\r\n", "\n"))
+}
+
+test "a dry run sends nothing, and a real run sends what it saved" with scenarios {
+  with_tool(() => {
+    since = checkpoint()
+    expect run_command(dry_run) == CommandResult {}
+    expect received(since) == []
+
+    expect run_command(each(real_run, "{real_run} --no-tls")) == CommandResult {}
+    expect received(since) == saved_messages()
+    expect since.outgoing_calls("MAIL").map(call => call.text.lines()[0]) == [
+      "MAIL ann@x.org from nightly@x.org",
+      "MAIL bob@x.org from nightly@x.org",
+      "MAIL release@x.org from nightly@x.org",
+    ]
+  })
+}
+
+test "each message that the relay doesn't confirm is named" with scenarios {
+  with_tool(() => {
+    (response, outcome) = each(
+      (scenarios.PeerResponse.status(550), "not sent: the relay answered 550 as the scene has it"),
+      (:status(451), "not sent: the relay answered 451 as the scene has it"),
+      (
+        :drop,
+        "may or may not have been sent: the exchange with the relay broke off at the end of data step",
+      ),
+      (
+        :stall,
+        "may or may not have been sent: the exchange with the relay broke off at the end of data step",
+      ),
+    )
+    set_peer("smtp", response)
+    stderr = ["ann", "bob", "release"].map(name => "driftmail: {name}@x.org: {outcome}\n").join("")
+    expect run_command(real_run) == CommandResult { exit_code: 1, stderr }
+  })
+}
+
+test "a relay that's down is tried only once" with scenarios {
+  with_tool(() => {
+    set_peer("smtp", :down)
+    stderr = """
+      driftmail: ann@x.org: not sent: couldn't connect to the relay: connection refused
+      driftmail: bob@x.org: not sent: not tried
+      driftmail: release@x.org: not sent: not tried
+
+      """
+    expect run_command(real_run) == CommandResult { exit_code: 1, stderr }
+  })
+}
+
+test "a rerun after a crash sends the rest, and only exact copies of the others" with scenarios {
+  with_tool(() => {
+    expect run_command(dry_run).exit_code == 0
+    since = checkpoint()
+    set_peer("smtp", :slow(1m))
+    sent_before_crash = each(1..=3)
+    process = start_command(real_run)
+    wait(1m * sent_before_crash - 30s)
+    process.signal(:kill)
+    wait(5h)
+
+    set_peer("smtp", :ok)
+    expect run_command(real_run) == CommandResult {}
+    expect received(since) == saved_messages()[..sent_before_crash] + saved_messages()
+  })
+}
+
+test "two runs at once send the same messages" with scenarios {
+  with_tool(() => {
+    expect run_command(dry_run).exit_code == 0
+    since = checkpoint()
+    for process in [start_command(real_run), start_command(real_run)] {
+      expect process.wait_for_exit(1m) == 0
+    }
+
+    expect received(since).sorted() == (saved_messages() + saved_messages()).sorted()
+  })
+}
+
+test "a real run needs a relay, even on a night with no drift" with scenarios {
+  scenarios.run(main, autostart: false, () => {
+    write_file("old", last_night)
+    write_file("new", tonight)
+    write_file("owners", addresses)
+    expect_refusal(
+      real_run,
+      "mail: SMTP isn't set. Set it to your relay's HOST:PORT, or to log to print mail instead of sending it",
+    )
+    expect run_command(dry_run) == CommandResult {}
   })
 }
