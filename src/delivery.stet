@@ -65,6 +65,9 @@ fn send(edit session: mail.Session, message: Message) {
 fn setback_of(outcome: Str, receipt: mail.Receipt) -> Setback {
   reason = if receipt.connect_error is some(why) {
     "couldn't connect to the relay: {why}"
+  } else if receipt.code == 250 and receipt.stage is :hello | :tls | :sign_in {
+    // The relay refused nothing. Its greeting lacked something that we need.
+    "the relay doesn't offer TLS, or a way to sign in with a password"
   } else if receipt.code != 0 {
     "the relay answered {receipt.code} {receipt.message}".trim()
   } else {

@@ -63,14 +63,33 @@ fn save_mbox(options: Options, mbox: Path, batch: [Message]) {
 }
 
 fn configured_relay(no_tls: Bool) -> mail.Relay {
-  relay = if no_tls { mail.relay_plain("SMTP") } else { mail.relay("SMTP") }
-  if settings.has("SMTP_LOGIN") { relay.with_login_from_env("SMTP_LOGIN") } else { relay }
+  // The library would also take SMTP=log, and a run would then succeed with nothing sent.
+  address = settings.peer("SMTP") catch _ { none }
+  if address is none {
+    fail Failure.bad_input("set SMTP to the relay's HOST:PORT, or use --dry-run")
+  }
+
+  has_login = settings.has("SMTP_LOGIN")
+  if no_tls {
+    if has_login {
+      fail Failure.bad_input("SMTP_LOGIN can't be used with --no-tls")
+    }
+
+    return mail.relay_plain("SMTP") catch _ {
+      fail Failure.bad_input("--no-tls is only for a relay on this machine")
+    }
+  }
+
+  relay = mail.relay("SMTP") catch e { fail Failure.bad_input(e.operator_message()) }
+  if not has_login { return relay }
+  relay.with_login_from_env("SMTP_LOGIN") catch _ {
+    fail Failure.bad_input("set SMTP_LOGIN to USER:PASSWORD@HOST, with the host that's in SMTP")
+  }
 }
 
 // The settings are checked even when there's no mail, so a mistake shows before it matters.
 fn send(options: Options, batch: [Message]) {
-  relay = configured_relay(options.no_tls) catch e { fail Failure.bad_input(e.operator_message()) }
-  problems = delivery.send_all(relay, batch)
+  problems = delivery.send_all(configured_relay(options.no_tls), batch)
   if not problems.is_empty() { fail Failure.not_delivered(problems) }
 }
 

@@ -204,15 +204,30 @@ test "two runs at once send the same messages" with scenarios {
   })
 }
 
-test "a real run needs a relay, even on a night with no drift" with scenarios {
-  scenarios.run(main, autostart: false, () => {
+test "a wrong setting is refused even on a night with no drift, but not in a dry run"
+    with scenarios {
+  no_relay = "set SMTP to the relay's HOST:PORT, or use --dry-run"
+  (environment, option, message) = each(
+    ("OTHER=1", "", no_relay),
+    (
+      "SMTP=x.org:25 SMTP_LOGIN=a:b@y.org",
+      "",
+      "set SMTP_LOGIN to USER:PASSWORD@HOST, with the host that's in SMTP",
+    ),
+    ("SMTP=log", "", no_relay),
+    ("SMTP=mail.x.org", "", no_relay),
+    ("SMTP=mail.x.org:25", " --no-tls", "--no-tls is only for a relay on this machine"),
+    (
+      "SMTP=localhost:25 SMTP_LOGIN=a:b@localhost",
+      " --no-tls",
+      "SMTP_LOGIN can't be used with --no-tls",
+    ),
+  )
+  scenarios.run(main, autostart: false, settings: environment.words().list(), () => {
     write_file("old", last_night)
     write_file("new", tonight)
     write_file("owners", addresses)
-    expect_refusal(
-      real_run,
-      "mail: SMTP isn't set. Set it to your relay's HOST:PORT, or to log to print mail instead of sending it",
-    )
+    expect_refusal("{real_run}{option}", message)
     expect run_command(dry_run) == CommandResult {}
   })
 }

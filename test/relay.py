@@ -1,0 +1,111 @@
+#!/usr/bin/env python3
+"""Sends through a small SMTP relay on a real socket, and reads the dry run with Python's mailbox."""
+import base64
+import mailbox
+import os
+import socketserver
+import ssl
+import subprocess
+import threading
+from pathlib import Path
+
+PROGRAM = os.environ["PROGRAM"]
+PORT = int(os.environ["PORT"])
+
+subprocess.run(
+    "openssl req -x509 -newkey ec -pkeyopt ec_paramgen_curve:prime256v1 -nodes -days 2"
+    " -subj /CN=relay -addext subjectAltName=IP:127.0.0.1 -addext basicConstraints=CA:FALSE"
+    " -keyout key.pem -out cert.pem".split(),
+    check=True,
+    capture_output=True,
+)
+tls = ssl.SSLContext(ssl.PROTOCOL_TLS_SERVER)
+tls.load_cert_chain("cert.pem", "key.pem")
+
+
+class Relay(socketserver.StreamRequestHandler):
+    timeout = 30
+
+    def reply(self, text):
+        self.connection.sendall(text.encode() + b"\r\n")
+
+    def handle(self):
+        relay = self.server
+        self.reply("220 ready")
+        while line := self.rfile.readline().decode().strip():
+            if line.startswith("EHLO"):
+                self.reply("250-hi\r\n250-STARTTLS\r\n250 AUTH PLAIN" if relay.has_tls else "250 hi")
+            elif line == "STARTTLS":
+                self.reply("220 go on")
+                try:
+                    self.connection = tls.wrap_socket(self.connection, server_side=True)
+                except OSError:
+                    return  # The client doesn't trust the certificate.
+                self.rfile = self.connection.makefile("rb")
+            elif line.startswith("AUTH PLAIN "):
+                relay.logins.append(base64.b64decode(line.split()[2]))
+                self.reply("235 ok" if relay.logins[-1] == b"\0job\0secret" else "535 no")
+            elif line == f"RCPT TO:<{relay.unknown_user}>":
+                self.reply("550 5.1.1 no such user")
+            elif line == "DATA":
+                self.reply("354 go on")
+                text = b"".join(iter(self.rfile.readline, b".\r\n"))
+                relay.received.append(text.replace(b"\r\n.", b"\r\n").replace(b"\r\n", b"\n"))
+                self.reply("250 queued")
+            elif line == "QUIT":
+                return
+            else:
+                self.reply("250 ok")
+
+
+socketserver.TCPServer.allow_reuse_address = True
+relay = socketserver.TCPServer(("127.0.0.1", PORT), Relay)
+threading.Thread(target=relay.serve_forever, daemon=True).start()
+
+
+def run(*options, has_tls=False, unknown_user=None, **settings):
+    relay.has_tls, relay.unknown_user, relay.received, relay.logins = has_tls, unknown_user, [], []
+    done = subprocess.run(
+        [PROGRAM, "old", "new", "owners", *options],
+        env={"SMTP": f"127.0.0.1:{PORT}", **settings},
+        capture_output=True,
+        text=True,
+        timeout=60,
+    )
+    print(options, done.returncode, done.stderr)
+    return done.returncode, done.stderr.splitlines()
+
+
+long_path = "a/" + ".é=" * 400
+Path("old").write_text("# time: 2027-01-06T02:00:00Z\n")
+Path("new").write_text(f"# time: 2027-01-07T02:00:00Z\n11  {long_path}\n22  b\n33  c\n", "utf-8")
+Path("owners").write_text("from: nightly@x.org\nunowned: release@x.org\na ann@x.org\nb bob@x.org\n")
+
+assert run("--dry-run", "out.mbox") == (0, []) and relay.received == []
+saved = mailbox.mbox("out.mbox")
+ann, bob, unowned = [saved.get_bytes(key) for key in saved.keys()]
+assert f"\n  {long_path}\n" in saved[0].get_payload(decode=True).decode()
+
+assert run("--no-tls") == (0, [])
+assert relay.received == [ann, bob, unowned]
+
+# One bad address doesn't hold up the rest.
+refusal = "driftmail: bob@x.org: not sent: the relay answered 550 5.1.1 no such user"
+assert run("--no-tls", unknown_user="bob@x.org") == (1, [refusal])
+assert relay.received == [ann, unowned]
+
+login = {"SMTP_LOGIN": "job:secret@127.0.0.1"}
+trust = {"SSL_CERT_FILE": "cert.pem"}
+assert run(has_tls=True, **login, **trust) == (0, [])
+assert relay.received == [ann, bob, unowned] and len(relay.logins) == 1
+
+# A wrong password is tried only once.
+assert run(has_tls=True, SMTP_LOGIN="job:wrong@127.0.0.1", **trust)[0] == 1
+assert relay.received == [] and len(relay.logins) == 1
+
+# Neither mail nor the password goes to a relay that has no TLS, or one that isn't trusted.
+code, problems = run(**login)
+assert code == 1 and "doesn't offer TLS" in problems[0]
+assert relay.received == [] and relay.logins == []
+assert run(has_tls=True, **login)[0] == 1
+assert relay.received == [] and relay.logins == []
