@@ -231,3 +231,81 @@ test "a wrong setting is refused even on a night with no drift, but not in a dry
     expect run_command(dry_run) == CommandResult {}
   })
 }
+
+// Few names, in order, so that rules nest, and some only look as if they cover a path.
+table Name | path: Str {
+  a        | "a"
+  a_b      | "a/b"
+  a_b_c    | "a/b/c"
+  a_bc     | "a/bc"
+  ab       | "ab"
+  z        | "z"
+}
+
+type Digest = aa | bb
+type Maintainer = ann | bob | release
+
+fn listing(outputs: Map<Name, Digest>) -> List<Text> {
+  outputs.map((name, digest) => "{digest.name}  {name.path}\n")
+}
+
+// Works out the slow way what each report lists, by the start of its subject and its
+// recipient.
+fn model(
+  before: Map<Name, Digest>,
+  after: Map<Name, Digest>,
+  rules: Map<Name, Maintainer>,
+) -> Map<Text, List<Text>> {
+  var listed = Map<Text, List<Text>>()
+  for (was_there, is_there) in [(true, true), (true, false), (false, true)] {
+    for name in Name.all {
+      if before.has(name) != was_there or after.has(name) != is_there { continue }
+      if before.get(name) == after.get(name) { continue }
+
+      var report = "Unowned release@x.org"
+      for rule in Name.all {
+        if rules.get(rule) is some(maintainer) and "{name.path}/".starts_with("{rule.path}/") {
+          report = "Your {maintainer.name}@x.org"
+        }
+      }
+
+      edit lines = listed.get_or_insert(report, [])
+      lines.push("  {name.path}")
+      if before.get(name) is some(digest) { lines.push("    was {digest.name}") }
+      if after.get(name) is some(digest) { lines.push("    now {digest.name}") }
+    }
+  }
+
+  listed
+}
+
+test "the mail matches a simple model, in whatever order the lines come" (
+  before: Map<Name, Digest>,
+  after: Map<Name, Digest>,
+  rules: Map<Name, Maintainer>,
+) with scenarios {
+  rule_lines = rules.map((name, maintainer) => "{name.path} {maintainer.name}@x.org\n")
+  with_tool(() => {
+    write_file("old", last_night + listing(before).join(""))
+    write_file("new", tonight + listing(after).join(""))
+    write_file("owners", addresses + rule_lines.join(""))
+    expect run_command(dry_run) == CommandResult {}
+
+    saved = saved_messages()
+    listed = Map.of(
+      saved,
+      message => (
+        "{header(message, "Subject").cut(' ').0} {header(message, "To")}",
+        message.lines().filter(line => line.starts_with("  ")).map(line => "{line}"),
+      ),
+    )
+    expect listed == model(before, after, rules) and listed.size == saved.size
+    expect Set.of(saved.map(message => header(message, "Message-ID"))).size == saved.size
+
+    write_file("old", listing(before).reversed().join("") + last_night)
+    write_file("new", listing(after).reversed().join("") + tonight)
+    write_file("owners", rule_lines.reversed().join("") + addresses)
+    expect run_command("old new owners --dry-run again") == CommandResult {}
+    expect read_file("again") == read_file("out")
+  })
+}
