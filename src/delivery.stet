@@ -45,6 +45,8 @@ pub fn send_all(relay: mail.Relay, batch: [Message]) -> List<Text> {
 
 // This sends the text that a dry run would save, so the library adds no date or identifier.
 fn send(edit session: mail.Session, message: Message) {
+  claim if succeeds { mail.Session.send_raw returned :accepted(_) }
+
   sent = session.send_raw(
     owners.address(message.sender),
     [owners.address(message.recipient)],
