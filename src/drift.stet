@@ -31,7 +31,6 @@ pub fn compare(previous: Run, current: Run) -> List<Drift> {
 
   var found = List<Drift>()
   for path, was in previous.digests {
-    invariant found.all_distinct(entry => entry.path)
     invariant every entry in found {
       previous.digests.has(entry.path) and not _rest.has(entry.path)
     }

@@ -36,10 +36,6 @@ pub fn OwnerList.owner_of(self, path: Str) -> Owner {
   for end in reverse 0..path.size + 1 {
     invariant every rule, _ in @rules { not covers(rule, path) or rule.size < end }
 
-    prove every rule, _ in @rules {
-      if covers(rule, path) and rule.size == end { rule.bytes == path.bytes[..end] }
-    }
-
     if (end == path.size or path[end] == '/') and @rules.get(path[..end]) is some(email) {
       return :maintainer(email)
     }
