@@ -13,3 +13,19 @@
 5. No two messages from one run share an identifier.
 6. A dry run sends nothing, and writes the messages that a real run would send.
 7. A run never ends in success unless the relay accepted every report.
+
+## Other rules
+- Last night's time has to be earlier than tonight's, so swapped files, or one file given twice, are refused. So is a time before 1970. Mail shows times in UTC.
+- A digest file whose last line has no line ending is refused as cut short. One that was cut between lines can't be told from a whole one, and its missing outputs are reported as vanished.
+- A digest is hex of any length, in either case. After a switch of hash, every output counts as changed.
+- A path may be listed twice only with the same digest, and a rule only with the same maintainer.
+- Paths are compared as they're spelled, apart from a leading `./` and a rule's final `/`. So `/bin` isn't `bin`.
+- A report shows a backslash in a path as `\\`, and each byte of a control character or of invalid UTF-8 as `\xNN`. The owner list spells such a path in the same way.
+- A rule can't cover everything (`.` or `/`). The `unowned:` address does that job.
+- Addresses are ASCII, with no display name. Those that differ only in case are one maintainer, whose mail goes to the first spelling among the rules.
+- Each section of a report is sorted by path, and messages are in order of their first path.
+- An identifier is the maintainer's address in hex (or `unowned`), the run's date and a fingerprint of the report, at the sender's domain. So if a rerun's report says something else, it has a new identifier and isn't hidden as a copy.
+- A report is never split or shortened, even if it's too large for the relay.
+- A refused message doesn't stop the others. If the relay itself is down or refuses the login, the rest aren't tried. Nothing is retried within a run.
+- A run that succeeds prints nothing. A real run checks its settings even if it has no mail to send.
+- A dry run replaces the mbox file whole, with an empty one if nothing drifted, and refuses to replace an input. The file has LF line endings, where SMTP has CR LF.
