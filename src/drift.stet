@@ -23,11 +23,19 @@ pub spec fn is_accurate(entry: Drift, previous: Run, current: Run) -> Bool {
 
 pub spec fn lists(entries: [Drift], path: Text) -> Bool { entries.any(entry => entry.path == path) }
 
+// Each path comes before the next, byte by byte.
+pub spec fn is_in_path_order(entries: [Drift]) -> Bool {
+  every later in 0..entries.size {
+    every earlier in 0..later { entries[earlier].path < entries[later].path }
+  }
+}
+
 // The result is sorted by path, so it doesn't depend on the order in which a job wrote its lines.
 pub fn compare(previous: Run, current: Run) -> List<Drift> {
   claim every entry in result { is_accurate(entry, previous, current) }
   claim result.all_distinct(entry => entry.path)
   claim every path: Text { has_drifted(previous, current, path) == lists(result, path) }
+  claim is_in_path_order(result)
 
   var found = List<Drift>()
   for path, was in previous.digests {

@@ -1,6 +1,6 @@
 // Groups what drifted into one report for each owner.
 import ./digests { Run }
-import ./drift { Drift, has_drifted, is_accurate, lists }
+import ./drift { Drift, has_drifted, is_accurate, is_in_path_order, lists }
 import ./owners { Owner, OwnerList }
 
 pub data Report { owner: Owner, entries: List<Drift> }
@@ -29,20 +29,25 @@ pub fn group(previous: Run, current: Run, owner_list: OwnerList) -> List<Report>
   // Nobody gets a report with nothing in it.
   claim every report in result { report.entries.size > 0 }
 
+  // A report is sorted by path, and the reports are in order of their first paths.
+  claim every report in result { is_in_path_order(report.entries) }
+  claim every at in 1..result.size { result[at - 1].entries[0].path < result[at].entries[0].path }
+
   drifted = drift.compare(previous, current)
   by_owner = drifted.group_by(entry => owner_list.owner_of(entry.path))
-  prove every owner, entries in by_owner { entries.all_distinct(entry => entry.path) } by {
-    filter_keeps_paths_distinct(drifted, entry => owner_list.owner_of(entry.path) == owner)
+  prove every owner, entries in by_owner { is_in_path_order(entries) } by {
+    filter_keeps_order(drifted, entry => owner_list.owner_of(entry.path) == owner)
   }
 
-  by_owner.map((owner, entries) => Report { owner, entries })
+  // `group_by` gives this order already, but none of its claims says so.
+  var found = by_owner.map((owner, entries) => Report { owner, entries })
+  found.sort_by(report => report.entries[0].path[..])
+  found
 }
 
-proof fn filter_keeps_paths_distinct(entries: [Drift], keep: fn(Drift) -> Bool) {
-  require entries.all_distinct(entry => entry.path)
-  claim entries.filter(keep).all_distinct(entry => entry.path)
+proof fn filter_keeps_order(entries: [Drift], keep: fn(Drift) -> Bool) {
+  require is_in_path_order(entries)
+  claim is_in_path_order(entries.filter(keep))
 
-  if entries.size > 0 {
-    filter_keeps_paths_distinct(entries[..entries.size - 1], keep)
-  }
+  if entries.size > 0 { filter_keeps_order(entries[..entries.size - 1], keep) }
 }

@@ -19,3 +19,11 @@ test "a maintainer with no drift has no report" {
   expect grouped("11  a\n11  b\n", "11  a\n22  b\n") == [(:maintainer("bob@x.org"), ["b"])]
   expect grouped("11  a\n", "11  a\n") == []
 }
+
+test "paths go byte by byte, and reports by their first path, whatever kind of change it is" {
+  expect grouped("11  c/é\n11  b/1\n11  c/z\n", "11  c/Z\n22  b/1\n11  B\n11  c-\n22  c/z\n") == [
+    (:nobody, ["B", "c-"]),
+    (:maintainer("bob@x.org"), ["b/1"]),
+    (:maintainer("ann@x.org"), ["c/Z", "c/z", "c/é"]),
+  ]
+}
