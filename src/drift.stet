@@ -72,3 +72,22 @@ pub fn compare(previous: Run, current: Run) -> List<Drift> {
   found.sort_by(entry => entry.path[..])
   found
 }
+
+// `==` ignores the order of a Map's entries, which is that of the lines that they were read from.
+pub proof fn line_order_is_ignored(
+  previous: Run,
+  current: Run,
+  other_previous: Run,
+  other_current: Run,
+) {
+  require previous == other_previous, current == other_current
+  claim compare(previous, current) == compare(other_previous, other_current)
+
+  one = compare(previous, current)
+  other = compare(other_previous, other_current)
+  prove every entry in one { lists(other, entry.path) }
+  prove every entry in other { lists(one, entry.path) }
+  prove every entry in one { other.has(entry) }
+  prove every entry in other { one.has(entry) }
+  same_members_sorted(one, other, (a, b) => a.path < b.path)
+}
