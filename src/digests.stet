@@ -1,4 +1,6 @@
 // Reads a digest file: what sha256sum prints, with a comment that records the time of the run.
+part digest_format, proofs/digests
+
 import time
 import ./lines { Line, Mistake }
 
@@ -93,13 +95,31 @@ fn unescape(written: [u8]) -> List<u8>? {
 // A file's name can hold any bytes. This spells it as one line that's safe to put in a mail, and
 // spells no two names alike, so the rest of the program can know an output by that spelling.
 fn printable(name: [u8]) -> Text {
+  // The name can be read back from its spelling, so no other name has that spelling.
+  claim name_spelled_by(result) == some(name)
+  claim is_one_line(result)
+
   var shown = "", at = 0
   while at < name.size {
+    invariant at <= name.size and name_spelled_by(shown) == some(name[..at]) and is_one_line(shown)
+
+    spec before = shown
     if name.decode_char(at) is some((char, size)) and not char.is_unsafe_to_print() {
       if char == '\\' { shown.add(`\\`) } else { shown.push_char(char) }
+      prove if char == '\\' { name[at..at + size] == `\` }
+      prove if char != '\\' { shown == before + name[at..at + size] }
+      prove if char != '\\' {
+        every byte in name[at..at + size] { byte != '\\' and byte >= ' ' }
+      }
+
+      proof if char != '\\' { plain_name_spells_itself(name[at..at + size]) }
+      prove name_spelled_by(shown[before.size..]) == some(name[at..at + size])
+      proof spellings_join(before, shown[before.size..])
       at += size
     } else {
       shown.add("\\x{Int(name[at]).hex(2)}")
+      prove name_spelled_by(shown[before.size..]) == some([name[at]])
+      proof spellings_join(before, shown[before.size..])
       at += 1
     }
   }
