@@ -65,8 +65,7 @@ fn parse_output(line: Line) -> Output {
     name = unescape(name) else fail line.mistake("the path has a backslash that escapes nothing")
   }
 
-  shown = printable(name)
-  path = lines.without_leading_dot(shown)
+  path = printable(name[lines.leading_dot_size(name)..])
   if path.is_empty() { fail line.mistake("the path is missing") }
   Output { path, digest: digest.utf8_lossy().lower_ascii() }
 }

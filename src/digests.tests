@@ -29,6 +29,12 @@ test "an output may be listed twice only with the same digest" {
     == Mistake { line_number: 3, reason: "x is listed already, with another digest" }
 }
 
+test "a path below the folder is never taken for one at the root" {
+  expect outputs("aa  .//x\naa  /x\n") == ["x=aa", "/x=aa"]
+  expect outputs("aa  .x\naa  ../x\naa  x/./y\n") == [".x=aa", "../x=aa", "x/./y=aa"]
+  expect mistake_in("{header}aa  .//\n")?.reason == "the path is missing"
+}
+
 test "a name with odd bytes is spelled on one line" {
   expect outputs(`\aa  a\nb\\c\r` + "\n") == [`a\x0ab\\c\x0d=aa`]
   expect outputs(`aa  a\nb` + "\n") == [`a\\nb=aa`]

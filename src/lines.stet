@@ -22,5 +22,11 @@ pub fn split(file: [u8]) -> List<Line> {
   found
 }
 
-// `find .` starts each path with ./, which doesn't make it another output.
-pub fn without_leading_dot(path: Str) -> Str { path.strip_prefix("./") else path }
+// `find .` starts each path with ./, which doesn't make it another output. This counts any more
+// slashes after that too, as in `.//bin`.
+pub fn leading_dot_size(path: [u8]) -> Size {
+  // Dropping that much never turns a path below this folder into one at the root.
+  claim result <= path.size and path[result..].starts_with("/") == path.starts_with("/")
+
+  if path.starts_with("./") { path.skip(1, "/") } else { 0 }
+}

@@ -110,7 +110,8 @@ fn parse_path(line: Line, label: Str) -> Text {
     fail line.mistake("there are no wildcards: name a file or a folder")
   }
 
-  path = lines.without_leading_dot(quoted else label).trim_suffix("/")
+  written = quoted else label
+  path = written[lines.leading_dot_size(written)..].trim_suffix("/")
   if path == "" or path == "." {
     fail line.mistake("name a file or a folder (unowned: gets whatever no rule covers)")
   }

@@ -31,6 +31,11 @@ test "a rule covers only whole names, from the start of the path" {
   expect owner("", "a") == "nobody"
 }
 
+test "a rule below the folder is never taken for one at the root" {
+  expect owner(".//lib ann@x.org", "lib/a") == "ann@x.org"
+  expect owner(".//lib ann@x.org", "/lib/a") == "nobody"
+}
+
 test "quotes let a path hold anything" {
   path = each("my docs", "a*", "#notes", "from:")
   expect owner("\"{path}\" ann@x.org", "{path}/a") == "ann@x.org"
@@ -57,6 +62,7 @@ test "a line that isn't a rule is refused" {
     "*.deb ann@x.org",
     ". ann@x.org",
     "./ ann@x.org",
+    ".// ann@x.org",
     "/ ann@x.org",
     "\"\" ann@x.org",
     "from: other@x.org",
