@@ -18,3 +18,35 @@ pub spec fn name_spelled_by(path: [u8]) -> [u8]? {
   low = try path[3].to_digit(16)
   [u8(16 * high + low)] + try name_spelled_by(path[4..])
 }
+
+// What one line says: a file's name, as bytes, and its digest in lowercase.
+pub spec data Listed { name: List<u8>, digest: List<u8> }
+
+// A line is a digest, a space, a space or a star, and a name. If it starts with a backslash, the
+// name is escaped. This is none for any other line.
+pub spec fn listed_on(line: [u8]) -> Listed? {
+  is_escaped = line.first() == '\\'
+  (digest, some(rest)) = (if is_escaped { line[1..] } else { line }).cut(' ') else return none
+  if not is_hex(digest) or not (rest.first() == ' ' or rest.first() == '*') { return none }
+  name = without_leading_dot(if is_escaped { try unescaped(rest[1..]) } else { rest[1..] })
+  if name.size == 0 { none } else { Listed { name, digest: digest.lower_ascii() } }
+}
+
+spec fn is_hex(digest: [u8]) -> Bool {
+  digest.size > 0 and every byte in digest { byte is '0'..='9' | 'a'..='f' | 'A'..='F' }
+}
+
+spec fn unescaped(written: [u8]) -> [u8]? {
+  decreases written.size
+
+  first = written.first() else return some([])
+  if first != '\\' { return [first] + try unescaped(written[1..]) }
+  if written.starts_with(`\\`) { return `\` + try unescaped(written[2..]) }
+  if written.starts_with(`\n`) { return "\n" + try unescaped(written[2..]) }
+  if written.starts_with(`\r`) { return "\r" + try unescaped(written[2..]) }
+  none
+}
+
+spec fn without_leading_dot(name: [u8]) -> [u8] {
+  if name.starts_with("./") { name[1..].trim_start_chars("/") } else { name }
+}

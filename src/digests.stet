@@ -51,6 +51,13 @@ fn parse_time(comment: Line) -> Moment? {
 }
 
 fn parse_output(line: Line) -> Output {
+  claim succeeds == (listed_on(line.bytes) is not none)
+  claim if succeeds and listed_on(line.bytes) is some(listed) {
+    name_spelled_by(result.path) == some(listed.name) and result.digest == listed.digest
+  }
+
+  claim if succeeds { is_one_line(result.path) and is_one_line(result.digest) }
+
   // sha256sum starts a line with a backslash if it had to escape the path.
   is_escaped = line.bytes.starts_with(`\`)
   entry = if is_escaped { line.bytes[1..] } else { line.bytes }
@@ -71,8 +78,14 @@ fn parse_output(line: Line) -> Output {
 }
 
 fn unescape(written: [u8]) -> List<u8>? {
+  claim result == unescaped(written)
+
   var name = List<u8>(), at = 0
   while at < written.size {
+    invariant at <= written.size
+    invariant unescaped(written)
+      == if unescaped(written[at..]) is some(rest) { some(name + rest) } else { none }
+
     if written[at] == '\\' {
       name.push(match try written.get(at + 1) {
         '\\' => '\\'
