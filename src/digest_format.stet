@@ -9,6 +9,7 @@ pub spec fn is_one_line(text: [u8]) -> Bool {
 // Reads a path as a maintainer would in a report: `\\` is a backslash, and `\xNN` is any byte.
 pub spec fn name_spelled_by(path: [u8]) -> [u8]? {
   decreases path.size
+  claim if result is some(name) { name.size <= path.size }
 
   first = path.first() else return some([])
   if first != '\\' { return [first] + try name_spelled_by(path[1..]) }
@@ -49,4 +50,23 @@ spec fn unescaped(written: [u8]) -> [u8]? {
 
 spec fn without_leading_dot(name: [u8]) -> [u8] {
   if name.starts_with("./") { name[1..].trim_start_chars("/") } else { name }
+}
+
+pub spec fn is_comment(line: [u8]) -> Bool { line.trim().starts_with("#") }
+
+// The line gives this digest for the file that `path` spells.
+pub spec fn says(line: [u8], path: [u8], digest: [u8]) -> Bool {
+  listed_on(line) is some(listed)
+    and name_spelled_by(path) == some(listed.name)
+    and digest == listed.digest
+}
+
+// The path is how `printable` spells some name, and not another way to spell that name.
+spec fn is_usual_spelling(path: Text) -> Bool {
+  name_spelled_by(path) is some(name) and printable(name) == path
+}
+
+// The file has a line that gives this digest for the file with this name.
+pub spec fn gives(file: [u8], name: [u8], digest: [u8]) -> Bool {
+  any line in lines.all_in(file) { listed_on(line) == some(Listed { name, digest }) }
 }

@@ -5,20 +5,54 @@ import time
 import ./lines { Line, Mistake }
 
 // One night's run. `digests` maps the printable path of each output to its lowercase digest.
-pub data Run { recorded_at: Moment, digests: Map<Text, Text> }
+pub type Run { pub readonly recorded_at: Moment, pub readonly digests: Map<Text, Text> }
+  claim every path, digest in @digests { is_one_line(path) and is_one_line(digest) }
 
 data Output { path: Text, digest: Text }
 
 const hex_digits = ascii_set("0123456789abcdefABCDEF")
 
 pub fn parse(file: [u8]) -> Run {
+  // No line is lost: each is blank or a comment, or else the run has its output and its digest.
+  claim if succeeds {
+    every line in lines.all_in(file) {
+      lines.is_blank(line)
+        or is_comment(line)
+        or any path, digest in result.digests { says(line, path, digest) }
+    }
+  }
+
+  // Nothing is made up.
+  claim if succeeds {
+    every path, digest in result.digests {
+      any line in lines.all_in(file) { says(line, path, digest) }
+    }
+  }
+
+  claim if succeeds {
+    every path, _ in result.digests { is_usual_spelling(path) }
+  }
+
   // Half a line could pass for an output with a shorter path.
   if not file.is_empty() and not file.ends_with("\n") {
     fail Mistake { reason: "the last line has no line ending, so the file may be cut short" }
   }
 
   var recorded_at: Moment? = none, digests = Map<Text, Text>()
-  for line in lines.split(file) {
+  found = lines.split(file)
+  for at, line in found {
+    invariant every path, digest in digests {
+      is_one_line(path) and is_one_line(digest) and is_usual_spelling(path)
+    }
+
+    invariant every path, digest in digests {
+      any done in found[..at] { says(done.bytes, path, digest) }
+    }
+
+    invariant every done in found[..at] {
+      is_comment(done.bytes) or any path, digest in digests { says(done.bytes, path, digest) }
+    }
+
     if not line.is_comment() {
       output = parse_output(line)
       if digests.get(output.path) is some(earlier) and earlier != output.digest {
@@ -40,6 +74,43 @@ pub fn parse(file: [u8]) -> Run {
   }
 }
 
+// Reading hides no drift, and makes none up: two runs agree about a name just if their files do.
+pub proof fn runs_agree_where_files_do(last_night: [u8], tonight: [u8], name: [u8]) {
+  claim if parse(last_night) returns previous
+      and parse(tonight) returns current
+      and printable(name) returns path {
+    (previous.digests.get(path) == current.digests.get(path)) == every digest: Text {
+      gives(last_night, name, digest) == gives(tonight, name, digest)
+    }
+  }
+
+  if parse(last_night) returns previous
+      and parse(tonight) returns current
+      and printable(name) returns path {
+    prove every digest: Text {
+      (previous.digests.get(path) == digest) == gives(last_night, name, digest)
+    } by {
+      run_has_what_file_gives(last_night, name, digest)
+    }
+
+    prove every digest: Text {
+      (current.digests.get(path) == digest) == gives(tonight, name, digest)
+    } by {
+      run_has_what_file_gives(tonight, name, digest)
+    }
+
+    if previous.digests.get(path) is some(was) {
+      run_has_what_file_gives(tonight, name, was)
+      prove gives(last_night, name, was)
+    }
+
+    if current.digests.get(path) is some(now) {
+      run_has_what_file_gives(last_night, name, now)
+      prove gives(tonight, name, now)
+    }
+  }
+}
+
 // Returns none for any other comment.
 fn parse_time(comment: Line) -> Moment? {
   words = try comment.bytes.trim().strip_prefix("#")
@@ -52,8 +123,8 @@ fn parse_time(comment: Line) -> Moment? {
 
 fn parse_output(line: Line) -> Output {
   claim succeeds == (listed_on(line.bytes) is not none)
-  claim if succeeds and listed_on(line.bytes) is some(listed) {
-    name_spelled_by(result.path) == some(listed.name) and result.digest == listed.digest
+  claim if succeeds {
+    says(line.bytes, result.path, result.digest) and is_usual_spelling(result.path)
   }
 
   claim if succeeds { is_one_line(result.path) and is_one_line(result.digest) }

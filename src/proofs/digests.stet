@@ -10,3 +10,9 @@ proof fn spellings_join(left: [u8], right: [u8]) {
     name_spelled_by(left + right) == some(start + end)
   }
 }
+
+proof fn run_has_what_file_gives(file: [u8], name: [u8], digest: Text) {
+  claim if parse(file) returns run and printable(name) returns path {
+    (run.digests.get(path) == digest) == gives(file, name, digest)
+  }
+}
