@@ -26,6 +26,10 @@ pub spec data Listed { name: List<u8>, digest: List<u8> }
 // A line is a digest, a space, a space or a star, and a name. If it starts with a backslash, the
 // name is escaped. This is none for any other line.
 pub spec fn listed_on(line: [u8]) -> Listed? {
+  opaque
+
+  claim result is none or not (lines.is_blank(line) or lines.is_comment(line))
+
   is_escaped = line.first() == '\\'
   (digest, some(rest)) = (if is_escaped { line[1..] } else { line }).cut(' ') else return none
   if not is_hex(digest) or not (rest.first() == ' ' or rest.first() == '*') { return none }
@@ -52,8 +56,6 @@ spec fn without_leading_dot(name: [u8]) -> [u8] {
   if name.starts_with("./") { name[1..].trim_start_chars("/") } else { name }
 }
 
-pub spec fn is_comment(line: [u8]) -> Bool { line.trim().starts_with("#") }
-
 // The line gives this digest for the file that `path` spells.
 pub spec fn says(line: [u8], path: [u8], digest: [u8]) -> Bool {
   listed_on(line) is some(listed)
@@ -69,4 +71,40 @@ spec fn is_usual_spelling(path: Text) -> Bool {
 // The file has a line that gives this digest for the file with this name.
 pub spec fn gives(file: [u8], name: [u8], digest: [u8]) -> Bool {
   any line in lines.all_in(file) { listed_on(line) == some(Listed { name, digest }) }
+}
+
+// What follows `# time:` on a line that has that.
+pub spec fn time_on(line: [u8]) -> [u8]? {
+  opaque
+
+  claim result is none or lines.is_comment(line) and not lines.is_blank(line)
+
+  words = try line.trim().strip_prefix("#")
+  (try words.trim().strip_prefix("time:")).trim()
+}
+
+pub spec fn is_valid_time(written: [u8]) -> Bool {
+  time.parse(written) is some(moment) and moment >= Moment.epoch()
+}
+
+pub spec fn is_well_formed(file: [u8]) -> Bool {
+  all = lines.all_in(file)
+  file.ends_with("\n")
+    and all.count(line => time_on(line) is not none) == 1
+    and (every line in all { is_well_formed_line(line) })
+    and every line in all {
+      every other in all { not contradicts(line, other) }
+    }
+}
+
+spec fn is_well_formed_line(line: [u8]) -> Bool {
+  if time_on(line) is some(written) { return is_valid_time(written) }
+  lines.is_blank(line) or lines.is_comment(line) or listed_on(line) is not none
+}
+
+spec fn contradicts(line: [u8], other: [u8]) -> Bool {
+  listed_on(line) is some(one)
+    and listed_on(other) is some(two)
+    and one.name == two.name
+    and one.digest != two.digest
 }

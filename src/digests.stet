@@ -13,11 +13,20 @@ data Output { path: Text, digest: Text }
 const hex_digits = ascii_set("0123456789abcdefABCDEF")
 
 pub fn parse(file: [u8]) -> Run {
+  claim succeeds == is_well_formed(file)
+
+  // The run's time is the one that the file records.
+  claim if succeeds {
+    any line in lines.all_in(file) {
+      time_on(line) is some(written) and time.parse(written) == result.recorded_at
+    }
+  }
+
   // No line is lost: each is blank or a comment, or else the run has its output and its digest.
   claim if succeeds {
     every line in lines.all_in(file) {
       lines.is_blank(line)
-        or is_comment(line)
+        or lines.is_comment(line)
         or any path, digest in result.digests { says(line, path, digest) }
     }
   }
@@ -40,7 +49,22 @@ pub fn parse(file: [u8]) -> Run {
 
   var recorded_at: Moment? = none, digests = Map<Text, Text>()
   found = lines.split(file)
+  proof split_keeps_times(lines.all_in(file), found)
+  prove every line in found { lines.all_in(file).has(line.bytes) }
+  prove every line in lines.all_in(file) {
+    lines.is_blank(line) or any kept in found { kept.bytes == line }
+  }
+
   for at, line in found {
+    invariant found[..at].count(done => time_on(done.bytes) is not none)
+      == if recorded_at is none { 0 } else { 1 }
+    invariant if recorded_at is some(moment) {
+      any done in found[..at] {
+        time_on(done.bytes) is some(written) and time.parse(written) == moment
+      }
+    }
+
+    invariant every done in found[..at] { is_well_formed_line(done.bytes) }
     invariant every path, digest in digests {
       is_one_line(path) and is_one_line(digest) and is_usual_spelling(path)
     }
@@ -50,7 +74,7 @@ pub fn parse(file: [u8]) -> Run {
     }
 
     invariant every done in found[..at] {
-      is_comment(done.bytes) or any path, digest in digests { says(done.bytes, path, digest) }
+      lines.is_comment(done.bytes) or any path, digest in digests { says(done.bytes, path, digest) }
     }
 
     if not line.is_comment() {
@@ -113,6 +137,12 @@ pub proof fn runs_agree_where_files_do(last_night: [u8], tonight: [u8], name: [u
 
 // Returns none for any other comment.
 fn parse_time(comment: Line) -> Moment? {
+  claim if time_on(comment.bytes) is some(written) {
+    succeeds == is_valid_time(written) and (fails or result == time.parse(written))
+  } else {
+    succeeds and result is none
+  }
+
   words = try comment.bytes.trim().strip_prefix("#")
   value = try words.trim().strip_prefix("time:")
   moment = time.parse(value.trim())

@@ -83,3 +83,35 @@ test "a damaged file is read or refused, without a panic" (position: u16, byte: 
   file[Int(position) % file.size] = byte
   _ = mistake_in(file)
 }
+
+// The pieces that a reader could trip on.
+table Piece | bytes: Str {
+  letter    | "n"
+  space     | " "
+  star      | "*"
+  hash      | "#"
+  backslash | `\`
+  escape    | "x0a"
+  line_feed | "\n"
+  cr        | "\r"
+  accent    | "é"
+}
+
+// This is how sha256sum writes a line.
+fn written(name: Str, digest: Str) -> Text {
+  escaped = name.replace(`\`, `\\`).replace("\n", `\n`).replace("\r", `\r`)
+  "{if escaped == name { "" } else { `\` }}{digest}  ./{escaped}"
+}
+
+// The claims are about this project's account of the format, which this holds against a writer.
+test "every name that sha256sum writes is read back, with its own digest" (
+  names: Set<List<Piece>>,
+) {
+  ending = each("\n", "\r\n")
+  spelled = names.keys()
+    .map(pieces => pieces.map(piece => piece.bytes).join(""))
+    .filter(name => not name.is_empty())
+  listing = spelled.map(name => written(name, codec.hex(name)) + ending).join("")
+  expect parse(header + listing).digests.map((path, digest) => (name_of(path), digest))
+    == spelled.map(name => (copy name.bytes, codec.hex(name)))
+}

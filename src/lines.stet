@@ -7,7 +7,16 @@ pub data Line { number: Int, bytes: [u8] }
 
 pub fn Line.mistake(self, reason: Str) -> Mistake { Mistake { line_number: @number, reason } }
 
-pub fn Line.is_comment(self) -> Bool { @bytes.trim_start().starts_with("#") }
+pub spec fn is_comment(line: [u8]) -> Bool {
+  opaque
+  line.trim().starts_with("#")
+}
+
+pub fn Line.is_comment(self) -> Bool {
+  claim result == is_comment(@bytes)
+
+  @bytes.trim_start().starts_with("#")
+}
 
 // Every line of a file, blank or not, without its LF or CR LF or the file's byte-order mark.
 pub spec fn all_in(file: [u8]) -> List<[u8]> {
