@@ -1,6 +1,9 @@
 // The subject and the body of a report.
+part report_format, proofs/wording
+
 import time
 import ./drift { Change, Drift }
+import ./owners { Owner }
 import ./reports { Report }
 
 table Section | title: Str {
@@ -28,20 +31,60 @@ pub fn subject(report: Report, run_at: Moment) -> Text {
 }
 
 pub fn body(report: Report, previous_run_at: Moment, run_at: Moment) -> Text {
-  var text = match report.owner {
+  claim result == introduction(report.owner, previous_run_at, run_at) + listing_of(report.entries)
+
+  var text = introduction(report.owner, previous_run_at, run_at)
+  add_section(edit text, :changed, report.entries)
+  add_section(edit text, :vanished, report.entries)
+  add_section(edit text, :new, report.entries)
+  text
+}
+
+// Split a listing into lines, as its reader does. The indented ones are each output's own lines,
+// once each, and no others. So an odd name can't hide an output, or pass for a second one.
+pub proof fn listing_has_just_its_outputs(entries: [Drift]) {
+  require every entry in entries { fits_its_lines(entry) }
+  claim listing_of(entries).parts('\n') == listing_lines(entries) + [""]
+  claim is_permutation(
+    listing_of(entries).parts('\n').filter(is_indented),
+    entries.flat_map(entry_lines),
+  )
+
+  changed = entries.filter(entry => entry.change is :changed(_, _))
+  vanished = entries.filter(entry => entry.change is :vanished(_))
+  added = entries.filter(entry => entry.change is :new(_))
+  section_indents_its_entries("Changed", changed)
+  section_indents_its_entries("Vanished", vanished)
+  section_indents_its_entries("New", added)
+  joined_lines_split_back(listing_lines(entries))
+  sections_share_out(entries)
+}
+
+// This isn't given the outputs, so it can't name any.
+pub fn introduction(owner: Owner, previous_run_at: Moment, run_at: Moment) -> Text {
+  var text = match owner {
     :maintainer(_) => "These outputs of yours differ between two nightly runs.\n"
     :nobody => "These outputs differ between two nightly runs, and have no maintainer.\n"
   }
 
   text.add("\nPrevious run: {time.Timestamp.of(previous_run_at)}\n")
   text.add("This run:     {time.Timestamp.of(run_at)}\n")
-  for section in Section.all {
-    entries = report.entries.filter(entry => section.holds(entry))
-    if not entries.is_empty() { text.add("\n{section.title} ({entries.size}):\n") }
-    for entry in entries { text.add("  {entry.path}\n{digest_lines(entry.change)}") }
-  }
-
   text
+}
+
+fn add_section(edit text: Text, section: Section, all: [Drift]) {
+  claim text
+    == old text + joined(section_lines(section.title, all.filter(entry => section.holds(entry))))
+
+  entries = all.filter(entry => section.holds(entry))
+  if entries.is_empty() { return }
+  text.add("\n{section.title} ({entries.size}):\n")
+  spec start = text
+  for at, entry in entries {
+    invariant text == start + joined(entries[..at].flat_map(entry_lines))
+
+    text.add("  {entry.path}\n{digest_lines(entry.change)}")
+  }
 }
 
 fn digest_lines(change: Change) -> Text {
