@@ -1,4 +1,6 @@
 // Turns a run's reports into finished mail.
+part proofs/messages
+
 import codec
 import sha256
 import smtp
@@ -11,6 +13,35 @@ import ./wording
 // `text` is the whole message, with its headers and CR LF line endings.
 pub data Message { sender: Email, recipient: Email, date: Moment, id: Text, text: Text }
 
+// The mail that a message stands for: one recipient, one plain text, and nothing else.
+spec fn mail_of(message: Message, subject: Text, body: Text) -> smtp.Mail {
+  smtp.Mail {
+    sender: smtp.Mailbox { name: "", address: owners.address(message.sender) },
+    to: [smtp.Mailbox { name: "", address: owners.address(message.recipient) }],
+    subject,
+    text: body,
+    headers: [smtp.Header { name: "Auto-Submitted", value: "auto-generated" }],
+    message_id: message.id,
+  }
+}
+
+// The message's text is that mail as smtp writes it, and its headers have its identifier and its
+// addresses.
+spec fn carries(message: Message, subject: Text, body: Text) -> Bool {
+  opaque
+  mail = mail_of(message, subject, body)
+  headers = mail.header_text(message.date, "")
+  message.text == headers + mail.body_text("", false)
+    and headers.contains("\r\nMessage-ID: <" + message.id + ">\r\n")
+    and headers.contains(
+      "\r\nFrom: "
+        + mail.sender.address.smtp_text()
+        + "\r\nTo: "
+        + mail.to[0].address.smtp_text()
+        + "\r\n"
+    )
+}
+
 // With no ports, this can't see the clock, a random number or the machine, so the same inputs
 // always give the same bytes.
 pub fn compose(previous: Run, current: Run, owner_list: OwnerList) -> List<Message> uses nothing {
@@ -21,7 +52,27 @@ pub fn compose(previous: Run, current: Run, owner_list: OwnerList) -> List<Messa
   spec expected = reports.group(previous, current, owner_list)
   claim result.size == expected.size
   claim every at, report in expected {
-    result[at].recipient == owner_list.recipient_for(report.owner)
+    result[at].recipient
+      == if report.owner is :maintainer(email) { email } else { owner_list.unowned_to }
+  }
+
+  // Its text says what that report does, and has the identifier as its Message-ID.
+  claim every at, report in expected {
+    carries(
+      result[at],
+      wording.subject(report, current.recorded_at),
+      wording.body(report, previous.recorded_at, current.recorded_at),
+    )
+  }
+
+  claim every message in result {
+    message.sender == owner_list.sender and message.date == current.recorded_at
+  }
+
+  // No path or digest can break a line, so `wording.listing_has_just_its_outputs` covers each
+  // report.
+  claim every report in expected {
+    every entry in report.entries { wording.fits_its_lines(entry) }
   }
 
   reports.group(previous, current, owner_list)
@@ -34,6 +85,12 @@ fn write(
   run_at: Moment,
   owner_list: OwnerList,
 ) -> Message {
+  claim carries(
+    result,
+    wording.subject(report, run_at),
+    wording.body(report, previous_run_at, run_at),
+  )
+
   recipient = owner_list.recipient_for(report.owner)
   body = wording.body(report, previous_run_at, run_at)
 
@@ -50,6 +107,8 @@ fn write(
     message_id: id,
   }
 
+  proof headers_have_identifier(mail, run_at, id)
+  proof headers_have_addresses(mail, run_at)
   var text = ""
   mail.write(run_at, fingerprint, edit text) catch e { panic("a report isn't valid mail: {e}") }
   Message { sender: owner_list.sender, recipient, date: run_at, id, text }

@@ -83,3 +83,43 @@ test "a path can't add a header or make a line too long" {
   expect message.text.bytes.is_ascii()
   expect message.text.lines().all(line => line.size <= 998 and not line.starts_with("Bcc"))
 }
+
+// Reads a body as a mail program would, by the encoding that the headers name.
+fn decoded(headers: Str, encoded: Str) -> Text {
+  if headers.contains("\r\nContent-Transfer-Encoding: 7bit") {
+    return encoded.replace("\r\n", "\n")
+  }
+
+  expect headers.contains("\r\nContent-Transfer-Encoding: quoted-printable")
+  pieces = encoded.replace("=\r\n", "").replace("\r\n", "\n").split('=').list()
+  var bytes = copy pieces[0].bytes
+  for piece in pieces[1..] {
+    bytes.extend(codec.from_hex(piece[..2]) else panic("not hex"))
+    bytes.extend(piece[2..])
+  }
+
+  bytes.into_text() else panic("not UTF-8")
+}
+
+// The claims stop at what smtp writes for a mail. This reads that back.
+test "a message has each header once, and its body decodes to the report" (name: Text) {
+  ending = each("", " ", "=41", "\nMessage-ID: <a@x.org>", "x".repeat(1000))
+  listing = `\11  a/` + (name + ending).replace(`\`, `\\`).replace("\n", `\n`).replace("\r", `\r`)
+  [path] = digests.parse("# time: 2027-01-07T02:00:00Z\n{listing}\n").digests.keys()
+    else panic("expected one output")
+  [message] = composed("{listing}\n") else panic("expected one message")
+  (headers, some(encoded)) = message.text.cut_text("\r\n\r\n") else panic("no body")
+  expect headers.lines().map(line => line.cut(':').0).join(" ")
+    == "Date From To Subject Message-ID Auto-Submitted MIME-Version Content-Type Content-Transfer-Encoding"
+  expect decoded(headers, encoded) == """
+    These outputs of yours differ between two nightly runs.
+
+    Previous run: 1970-01-01T00:00:00Z
+    This run:     2027-01-07T02:00:00Z
+
+    New (1):
+      {path}
+        now 11
+
+    """
+}
