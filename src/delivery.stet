@@ -23,8 +23,26 @@ data Setback { description: Text, is_relays_fault: Bool }
 // Returns a line for each message that the relay didn't confirm. One maintainer's bad address
 // doesn't hold up the others' mail.
 pub fn send_all(relay: mail.Relay, batch: [Message]) -> List<Text> {
+  // The messages are sent in order, each once, and nothing else is.
+  claim before send(_, message) {
+    send.calls.size < batch.size and message == batch[send.calls.size]
+  }
+
+  claim never uses network except [send, mail.Session.close]
+
   // If there's nothing to report, each message was sent, and none had a setback.
   claim if result.is_empty() { send.calls.size == batch.size and send never failed }
+  claim if result.is_empty() {
+    every message in batch { send(message: message) returned _ }
+  }
+
+  // A problem is only reported after a setback, and only the relay's own keeps the rest from being
+  // tried.
+  claim if send never failed { result.is_empty() }
+  claim send.calls.size == batch.size or any send(_, _) failed setback { setback.is_relays_fault }
+  claim before send(_, _) {
+    every send(_, _) failed setback { not setback.is_relays_fault }
+  }
 
   var session = mail.new_session(relay, mail.Options {}), problems = List<Text>()
   for at, message in batch {
@@ -47,11 +65,30 @@ pub fn send_all(relay: mail.Relay, batch: [Message]) -> List<Text> {
 fn send(edit session: mail.Session, message: Message) {
   claim if succeeds { mail.Session.send_raw returned :accepted(_) }
 
+  // It's one mail, from the sender to the recipient alone, which the library mustn't alter.
+  claim mail.Session.send_raw.calls.size <= 1
+  claim before mail.Session.send_raw(_, from, to, raw, _) {
+    from is some(sender)
+      and sender.as_str() == message.sender
+      and to.size == 1
+      and to[0].as_str() == message.recipient
+      and raw == mail.RawOptions {}
+  }
+
+  claim never uses network except [mail.Session.send_raw, mail.BodyWriter.write]
+
   sent = session.send_raw(
     owners.address(message.sender),
     [owners.address(message.recipient)],
     mail.RawOptions {},
-    (edit body) => body.write(message.text),
+    (edit body) => {
+      // Its text is written whole, once, or else the mail is given up.
+      claim before mail.BodyWriter.write(_, bytes) { bytes == message.text }
+      claim mail.BodyWriter.write.calls.size <= 1
+      claim if succeeds { mail.BodyWriter.write returned _ }
+
+      body.write(message.text)
+    },
   ) catch e {
     fail Setback { description: "not sent: {e}", is_relays_fault: false }
   }
