@@ -34,6 +34,24 @@ fn load<T: Owned>(file: cli.File, parse: fn([u8]) -> T fails Mistake) -> T {
 }
 
 fn read_messages(options: Options) -> List<Message> {
+  // The messages are those of the three files that were named, each in its own part.
+  claim if succeeds {
+    any io.read(previous_path, _) returned last_night {
+      any io.read(current_path, _) returned tonight {
+        any io.read(owners_path, _) returned rules {
+          previous_path == options.previous.path()
+            and current_path == options.current.path()
+            and owners_path == options.owner_list.path()
+            and digests.parse(last_night) returns previous
+            and digests.parse(tonight) returns current
+            and owners.parse(rules) returns owner_list
+            and previous.recorded_at < current.recorded_at
+            and result == messages.compose(previous, current, owner_list)
+        }
+      }
+    }
+  }
+
   previous = load(options.previous, digests.parse)
   current = load(options.current, digests.parse)
   owner_list = load(options.owner_list, owners.parse)
@@ -49,6 +67,10 @@ fn read_messages(options: Options) -> List<Message> {
 }
 
 fn save_mbox(options: Options, mbox: Path, batch: [Message]) {
+  claim if succeeds {
+    any io.save_or_print(path, _) returned _ { path == mbox }
+  }
+
   {
     for input in [options.previous.path(), options.current.path(), options.owner_list.path()] {
       if io.is_same_file(mbox, input) {
@@ -93,10 +115,27 @@ fn send(options: Options, batch: [Message]) {
   if not problems.is_empty() { fail Failure.not_delivered(problems) }
 }
 
+// The messages were composed from these options' files, and all of them went where the options say.
+spec fn is_delivered(options: Options) -> Bool {
+  any read_messages(given) returned batch {
+    given == options
+      and if options.dry_run is some(mbox) {
+        any save_mbox(_, path, saved) returned _ { path == mbox.path() and saved == batch }
+      } else {
+        any delivery.send_all(_, sent) returned problems { sent == batch and problems.is_empty() }
+      }
+  }
+}
+
 fn run(options: Options) {
+  claim if succeeds { is_delivered(options) }
+
   // A dry run sends nothing.
   claim if options.dry_run is not none { send never called }
   claim never uses network except [send]
+
+  // A real run goes through its messages once.
+  claim delivery.send_all.calls.size <= 1
 
   batch = read_messages(options)
   if options.dry_run is some(mbox) {
@@ -109,6 +148,18 @@ fn run(options: Options) {
 fn complain(problem: Str) { Log.line("driftmail: {system.unquoted_line(problem)}") }
 
 fn main() -> u8 {
+  // It only exits with 0 after --help, once the mbox file is saved, or once the relay has accepted
+  // each of the run's messages.
+  claim if result == 0 {
+    (any cli.read<Options>(_, _, _, _, _) failed stop { stop.reason is :help })
+      or any cli.read<Options>(_, _, _, _, _) returned options { is_delivered(options) }
+  }
+
+  // With 2, nothing was sent or written.
+  claim if result == 2 {
+    delivery.send_all never called and io.save_or_print never called
+  }
+
   options = cli.read<Options>("driftmail") catch e { return cli.report(e) }
   run(options) catch failure {
     match failure {

@@ -91,6 +91,21 @@ test "bad input is named, and nothing is written" with scenarios {
   })
 }
 
+test "a wrong command line exits with 2, and neither it nor --help sends anything" with scenarios {
+  with_tool(() => {
+    since = checkpoint()
+    (arguments, exit_code) = each(
+      ("old new", 2),
+      ("{real_run} --dry-run", 2),
+      ("{real_run} --dryrun out", 2),
+      ("{real_run} out", 2),
+      ("{real_run} --help", 0),
+    )
+    expect run_command(arguments).exit_code == exit_code
+    expect received(since) == [] and read_file("out") is none
+  })
+}
+
 test "the mbox file can't replace an input" with scenarios {
   with_tool(() => {
     input = each("old", "new", "owners")
