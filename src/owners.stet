@@ -54,11 +54,21 @@ pub fn OwnerList.recipient_for(self, owner: Owner) -> Email {
 }
 
 pub fn parse(file: [u8]) -> OwnerList {
+  // No maintainer has two spellings, which would get them two reports.
+  claim if succeeds {
+    every _, one in result.rules {
+      every _, other in result.rules { one == other or one.lower_ascii() != other.lower_ascii() }
+    }
+  }
+
   var sender: Email? = none, unowned_to: Email? = none, rules = Map<Text, Email>()
 
   // A maintainer whose address is written in different cases still gets just one mail.
   var first_spellings = Map<Text, Email>()
   for line in lines.split(file) {
+    invariant every lowercase, first in first_spellings { lowercase == first.lower_ascii() }
+    invariant every _, known in rules { first_spellings.get(known.lower_ascii()) == known }
+
     if line.is_comment() { continue }
     (label, email) = parse_line(line)
     if label == "from:" {
