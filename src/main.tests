@@ -157,6 +157,22 @@ test "a dry run sends nothing, and a real run sends what it saved" with scenario
   })
 }
 
+// A long line is folded, and the rest of it could start with whatever mbox or SMTP treats
+// specially.
+test "a folded path can't start a message or end one" with scenarios {
+  with_tool(() => {
+    special = each("From nightly@x.org Thu Jan  7 02:00:00 2027", ">From ", ".")
+    paths = List.filled_by(80, padding => "11  é{"x".repeat(padding)}{special}\n")
+    write_file("old", last_night)
+    write_file("new", tonight + paths.join(""))
+    expect run_command(dry_run) == CommandResult {}
+
+    since = checkpoint()
+    expect run_command(real_run) == CommandResult {}
+    expect received(since) == saved_messages() and saved_messages().size == 1
+  })
+}
+
 test "each message that the relay doesn't confirm is named" with scenarios {
   with_tool(() => {
     (response, outcome) = each(
@@ -294,6 +310,16 @@ fn model(
   listed
 }
 
+// What the subject should count, going by the body's headings, such as `New (2):`.
+fn counts_in(message: Str) -> Text {
+  message.lines()
+    .filter_map(line => {
+      (title, count) = (try line.strip_suffix("):")).cut_text(" (")
+      " {try count} {title.lower_ascii()}"
+    })
+    .join(",")
+}
+
 test "the mail matches a simple model, in whatever order the lines come" (
   before: Map<Name, Digest>,
   after: Map<Name, Digest>,
@@ -316,6 +342,18 @@ test "the mail matches a simple model, in whatever order the lines come" (
     )
     expect listed == model(before, after, rules) and listed.size == saved.size
     expect Set.of(saved.map(message => header(message, "Message-ID"))).size == saved.size
+
+    // The messages are in order of their first paths.
+    expect listed
+      .map((_, report) => report.filter(line => line[2] != ' ').min() else "")
+      .is_sorted()
+    expect saved.all(message => header(message, "Subject").ends_with(":{counts_in(message)}"))
+
+    since = checkpoint()
+    expect run_command(real_run) == CommandResult {}
+    expect received(since) == saved
+    expect since.outgoing_calls("MAIL").map(call => copy call.text.lines()[0])
+      == saved.map(message => "MAIL {header(message, "To")} from nightly@x.org")
 
     write_file("old", listing(before).reversed().join("") + last_night)
     write_file("new", listing(after).reversed().join("") + tonight)
