@@ -111,27 +111,9 @@ pub proof fn runs_agree_where_files_do(last_night: [u8], tonight: [u8], name: [u
   if parse(last_night) returns previous
       and parse(tonight) returns current
       and printable(name) returns path {
-    prove every digest: Text {
-      (previous.digests.get(path) == digest) == gives(last_night, name, digest)
-    } by {
-      run_has_what_file_gives(last_night, name, digest)
-    }
+    if previous.digests.get(path) is some(was) { run_has_what_file_gives(tonight, name, was) }
 
-    prove every digest: Text {
-      (current.digests.get(path) == digest) == gives(tonight, name, digest)
-    } by {
-      run_has_what_file_gives(tonight, name, digest)
-    }
-
-    if previous.digests.get(path) is some(was) {
-      run_has_what_file_gives(tonight, name, was)
-      prove gives(last_night, name, was)
-    }
-
-    if current.digests.get(path) is some(now) {
-      run_has_what_file_gives(last_night, name, now)
-      prove gives(tonight, name, now)
-    }
+    if current.digests.get(path) is some(now) { run_has_what_file_gives(last_night, name, now) }
   }
 }
 
@@ -183,7 +165,6 @@ fn unescape(written: [u8]) -> List<u8>? {
 
   var name = List<u8>(), at = 0
   while at < written.size {
-    invariant at <= written.size
     invariant unescaped(written)
       == if unescaped(written[at..]) is some(rest) { some(name + rest) } else { none }
 

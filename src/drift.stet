@@ -88,6 +88,5 @@ pub proof fn line_order_is_ignored(
   prove every entry in one { lists(other, entry.path) }
   prove every entry in other { lists(one, entry.path) }
   prove every entry in one { other.has(entry) }
-  prove every entry in other { one.has(entry) }
   same_members_sorted(one, other, (a, b) => a.path < b.path)
 }

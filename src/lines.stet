@@ -40,10 +40,7 @@ pub fn split(file: [u8]) -> List<Line> {
     invariant 0 <= number <= pieces.size and _rest.remaining() == pieces[number..]
     invariant found.map(kept => kept.bytes)
       == all_in(file)[..number].filter(done => not is_blank(done))
-    invariant every kept in found { all_in(file).get(kept.number - 1) == some(kept.bytes) }
 
-    prove line == pieces[number]
-    prove line.trim().is_empty() == is_blank(line)
     prove is_blank(line) == is_blank(all_in(file)[number])
     number += 1
     if not line.trim().is_empty() {

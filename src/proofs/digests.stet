@@ -21,13 +21,4 @@ proof fn split_keeps_times(all: [[u8]], found: [Line]) {
   require found.map(line => line.bytes) == all.filter(line => not lines.is_blank(line))
   claim all.count(line => time_on(line) is not none)
     == found.count(line => time_on(line.bytes) is not none)
-
-  blank_lines_have_no_time(all)
-  prove found.map(line => line.bytes).count(line => time_on(line) is not none)
-    == found.count(line => time_on(line.bytes) is not none)
-}
-
-proof fn blank_lines_have_no_time(all: [[u8]]) {
-  claim all.filter(line => not lines.is_blank(line)).count(line => time_on(line) is not none)
-    == all.count(line => time_on(line) is not none)
 }

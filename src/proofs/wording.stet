@@ -8,7 +8,6 @@ proof fn joined_lines_split_back(lines: [[u8]]) {
     joined_lines_split_back(lines[1..])
     flat_map_join(lines[..1], lines[1..], line => line + "\n")
     prove joined(lines) == lines[0] + "\n" + joined(lines[1..])
-    parts_join(lines[0], '\n', joined(lines[1..]))
   }
 }
 
