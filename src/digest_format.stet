@@ -1,4 +1,5 @@
-// What a digest file means, for the claims. None of this is shared with the code that reads one.
+// What a digest file means, for the claims. Keep it apart from the code that reads one, so that one
+// slip can't change both.
 part of digests
 
 // It has no line ending, and no other ASCII control character below a space.

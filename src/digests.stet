@@ -38,6 +38,7 @@ pub fn parse(file: [u8]) -> Run {
     }
   }
 
+  // A name has one spelling, so it's the same output in every run.
   claim if succeeds {
     every path, _ in result.digests { is_usual_spelling(path) }
   }

@@ -34,7 +34,7 @@ fn load<T: Owned>(file: cli.File, parse: fn([u8]) -> T fails Mistake) -> T {
 }
 
 fn read_messages(options: Options) -> List<Message> {
-  // The messages are those of the three files that were named, each in its own part.
+  // The messages are those of the three files that were named, and none is taken for another.
   claim if succeeds {
     any io.read(previous_path, _) returned last_night {
       any io.read(current_path, _) returned tonight {
@@ -134,9 +134,6 @@ fn run(options: Options) {
   claim if options.dry_run is not none { send never called }
   claim never uses network except [send]
 
-  // A real run goes through its messages once.
-  claim delivery.send_all.calls.size <= 1
-
   batch = read_messages(options)
   if options.dry_run is some(mbox) {
     save_mbox(options, mbox.path(), batch)
@@ -154,6 +151,10 @@ fn main() -> u8 {
     (any cli.read<Options>(_, _, _, _, _) failed stop { stop.reason is :help })
       or any cli.read<Options>(_, _, _, _, _) returned options { is_delivered(options) }
   }
+
+  // It goes through its messages once, and has no other way to send any.
+  claim delivery.send_all.calls.size <= 1
+  claim never uses network except [delivery.send_all, configured_relay]
 
   // With 2, nothing was sent or written.
   claim if result == 2 {
