@@ -17,6 +17,7 @@
 ## Other rules
 - Last night's time has to be earlier than tonight's, so swapped files, or one file given twice, are refused. So is a time before 1970. Mail shows times in UTC.
 - A digest file whose last line has no line ending is refused as cut short. One that was cut between lines can't be told from a whole one, and its missing outputs are reported as vanished.
+- A CR at the end of a line is part of its line ending. So a name that ends with a CR is only told from the name without it if it's escaped, as a recent `sha256sum` does.
 - A digest is hex of any length, in either case. After a switch of hash, every output counts as changed.
 - A path may be listed twice only with the same digest, and a rule only with the same maintainer.
 - Paths are compared as they're spelled, apart from a leading `./`, with any more slashes after it, and a rule's final `/`. So `.//bin` is `bin`, and `/bin` isn't.

@@ -43,19 +43,43 @@ TLS is required, and `SMTP_LOGIN` is optional. `SSL_CERT_FILE` can name your own
 | 2 | An input, an option or a setting is wrong. Nothing was sent or written. |
 
 ## What's proved and what's tested
-Proved, for any digests and owner list once they've been read:
+These are proved for every input, of a run that doesn't crash or run out of memory. The proofs take Stet's libraries at their word.
+
+**Reading a digest file.** src/digest_format.stet has the format that these are about.
+- A file is accepted if it's well formed, and refused otherwise. The run's time is the one in the file.
+- No line is lost, and no output is made up.
+- Two names are never read as one, unless they differ only by a leading `./` and any slashes after it. Two runs agree about a name just if their files do.
+- No path or digest has a line break.
+
+**The reports,** for any owner list once it's been read.
 - An output whose digest is unchanged is in no report.
 - Each changed, vanished or new output is in exactly one report, once, with the right digests. That's the report of the maintainer with the longest rule for it, or the unowned report if there's no such rule.
-- No maintainer has two reports, no report is empty, and each becomes one message.
-- No two messages from a run are given the same identifier.
-- A dry run doesn't use the network.
-- A message counts as sent only if the relay accepted it.
+- No maintainer has two reports, even if the list writes their address in different cases, and no report is empty.
+- A report's paths are sorted, and the reports are in order of their first paths. The list of what drifted doesn't depend on the order of a digest file's lines.
+
+**The messages.**
+- Each report becomes one message, in that order, from the sender to its owner alone.
+- A body is an introduction that's written without seeing the outputs, and then just its report's outputs and digests, each once, in order and under the right heading. src/report_format.stet has those lines.
+- A message's text is what the `smtp` library writes for that body at the run's time. The proof stops there, and doesn't decode the body again.
+- No two messages from a run have the same identifier, and each has its own as a Message-ID header.
+
+**Sending.**
+- The messages are composed from the three files that were named, and last night's run is the earlier one.
+- They're handed to the mail library in order, none twice, each with its own text, sender and recipient. Nothing else is sent. The rest are tried after a failure, unless it's judged to be the relay's fault.
+- Apart from `--help`, a real run exits with 0 only if the library says that the relay accepted every one. The proof stops at that library, and doesn't see the socket.
+- A dry run doesn't use the network, and exits with 0 only if the mbox file was saved.
+- After exit code 2, no mail was sent and no mbox file was written.
 
 The compiler also checks that composing the messages can't see the clock, random numbers or anything else outside the inputs.
 
-Only tested:
-- Reading the files, which includes telling that two spellings are one path or one maintainer.
-- Writing a report and its identifier into the text of a message, and the mbox file. The whole path from files to mbox is compared with a simple model on generated inputs, with their lines in two orders.
-- That a real run sends a dry run's messages to the right people, also after a crash, and the exit codes.
+**Checked at run time:** that `smtp` accepts each report as valid mail. If it didn't, the tool would crash before it sent or saved anything. No test has found such a report.
+
+**Only tested:**
+- That the digest format is what `sha256sum` really prints, and that a name's other unsafe characters are escaped.
+- The rest of reading the owner list, including that no rule is lost.
+- The subject and the introduction, and that an identifier has the run's date and the report's fingerprint.
+- That a message has each header just once, and that its body decodes to the report.
+- What's in the mbox file, and that it's what a real run sends, also after a crash. The whole path from files to mail is compared with a simple model on generated inputs. That also tests that reordering the files' lines changes no byte of the mail.
+- That a good run exits with 0, which failures get 1 or 2 and which are the relay's fault, the words on standard error, and TLS and the login.
 
 It works in memory. Three million outputs that had all drifted took 10 seconds and under 3 GB.
