@@ -48,7 +48,7 @@ These are proved for every input, of a run that doesn't crash or run out of memo
 **Reading a digest file.** src/digest_format.stet has the format that these are about.
 - A file is accepted if it's well formed, and refused otherwise. The run's time is the one in the file.
 - No line is lost, and no output is made up.
-- Two names are never read as one, unless they differ only by a leading `./` and any slashes after it. Two runs agree about a name just if their files do.
+- Two names are never read as one, unless they differ only by a leading `./` and any slashes after it. (An unescaped CR at the end of a line is its line ending, and no part of a name.) Two runs agree about a name just if their files do.
 - No path or digest has a line break.
 
 **The reports,** for any owner list once it's been read.
