@@ -41,6 +41,14 @@ test "quotes let a path hold anything" {
   expect owner("\"{path}\" ann@x.org", "{path}/a") == "ann@x.org"
 }
 
+test "a rule that no report would spell that way is refused" {
+  path = each(`units/dev\x2dsda.mount`, `back\slash`, `caf\xE9`, `bin\`, "left\u{200e}", "a\rb")
+  expect mistake_in("{header}{path} ann@x.org\n") == Mistake {
+    line_number: 3,
+    reason: `spell the path as a report does, such as \\ for a backslash and \x09 for a tab`,
+  }
+}
+
 test "an address in another case is the same maintainer" {
   expect owner("a Ann@X.org\nb ann@x.org\nb ANN@X.ORG\n", each("a", "b")) == "Ann@X.org"
 }
