@@ -65,7 +65,7 @@ pub spec fn says(line: [u8], path: [u8], digest: [u8]) -> Bool {
 }
 
 // The path is how `printable` spells some name, and not another way to spell that name.
-spec fn is_usual_spelling(path: Text) -> Bool {
+pub spec fn is_usual_spelling(path: Text) -> Bool {
   name_spelled_by(path) is some(name) and printable(name) == path
 }
 

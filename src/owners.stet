@@ -1,5 +1,6 @@
 // Reads the owner list, and finds who owns a path.
 import smtp
+import ./digests
 import ./lines { Line, Mistake }
 
 pub type Email = Text where smtp.Address.parse(it) is not none
@@ -59,6 +60,11 @@ pub fn parse(file: [u8]) -> OwnerList {
     every _, one in result.rules {
       every _, other in result.rules { one == other or one.lower_ascii() != other.lower_ascii() }
     }
+  }
+
+  // Each rule is spelled as an output's path is. Any other spelling could never match one.
+  claim if succeeds {
+    every path, _ in result.rules { digests.is_usual_spelling(path) }
   }
 
   var sender: Email? = none, unowned_to: Email? = none, rules = Map<Text, Email>()
