@@ -221,3 +221,36 @@ fn printable(name: [u8]) -> Text {
 
   shown
 }
+
+// Returns true if `printable` spells some name this way, so that an output could have this path.
+pub fn could_be_path(path: Text) -> Bool {
+  claim result == is_usual_spelling(path)
+
+  name_behind(path) is some(name) and printable(name) == path
+}
+
+fn name_behind(path: [u8]) -> List<u8>? {
+  claim result == name_spelled_by(path)
+
+  var name = List<u8>(), at = 0
+  while at < path.size {
+    invariant name_spelled_by(path)
+      == if name_spelled_by(path[at..]) is some(rest) { some(name + rest) } else { none }
+
+    if path[at] != '\\' {
+      name.push(path[at])
+      at += 1
+    } else if path.get(at + 1) == '\\' {
+      name.push('\\')
+      at += 2
+    } else {
+      if path.size - at < 4 or path[at + 1] != 'x' { return none }
+      high = try path[at + 2].to_digit(16)
+      low = try path[at + 3].to_digit(16)
+      name.push(u8(16 * high + low))
+      at += 4
+    }
+  }
+
+  name
+}

@@ -119,6 +119,8 @@ fn parse_line(line: Line) -> (Text, Email) {
 // Without quotes, a space or a star is more likely a second maintainer or a wildcard, and such a
 // rule would quietly match nothing.
 fn parse_path(line: Line, label: Str) -> Text {
+  claim if succeeds { digests.is_usual_spelling(result) }
+
   quoted = label.strip_prefix("\"")?.strip_suffix("\"")
   if quoted is none and label.has(' ') {
     fail line.mistake("expected one path and one address (put a path with spaces in quotes)")
@@ -132,6 +134,12 @@ fn parse_path(line: Line, label: Str) -> Text {
   path = written[lines.leading_dot_size(written)..].trim_suffix("/")
   if path == "" or path == "." {
     fail line.mistake("name a file or a folder (unowned: gets whatever no rule covers)")
+  }
+
+  if not digests.could_be_path(path) {
+    fail line.mistake(
+      `spell the path as a report does, such as \\ for a backslash and \x09 for a tab`
+    )
   }
 
   path

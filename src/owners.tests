@@ -49,6 +49,13 @@ test "a rule that no report would spell that way is refused" {
   }
 }
 
+test "a path that's copied from a report is a rule for that output" (name: List<u8>) {
+  escaped = concat([name, each("", `\x2d`, "\t", "é")]).replace(`\`, `\\`).replace("\n", `\n`)
+  run = digests.parse(concat(["# time: 2027-01-07T02:00:00Z\n\\11  a", escaped, "z\n"]))
+  [path] = run.digests.keys() else panic("expected one output")
+  expect owner("\"{path}\" ann@x.org", path) == "ann@x.org"
+}
+
 test "an address in another case is the same maintainer" {
   expect owner("a Ann@X.org\nb ann@x.org\nb ANN@X.ORG\n", each("a", "b")) == "Ann@X.org"
 }
