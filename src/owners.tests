@@ -49,6 +49,10 @@ test "a rule that no report would spell that way is refused" {
   }
 }
 
+test "a tab in quotes isn't taken for a space" {
+  expect mistake_in("{header}\"my\tdocs\" ann@x.org\n")?.line_number == 3
+}
+
 test "a path that's copied from a report is a rule for that output" (name: List<u8>) {
   escaped = concat([name, each("", `\x2d`, "\t", "é")]).replace(`\`, `\\`).replace("\n", `\n`)
   run = digests.parse(concat(["# time: 2027-01-07T02:00:00Z\n\\11  a", escaped, "z\n"]))
