@@ -103,3 +103,27 @@ test "a damaged list is read or refused, without a panic" (position: u16, byte: 
   file[Int(position) % file.size] = byte
   _ = mistake_in(file)
 }
+
+// The pieces that a reader of rules could trip on.
+table Piece | text: Str {
+  letter    | "a"
+  space     | " "
+  tab       | "\t"
+  quote     | "\""
+  star      | "*"
+  backslash | `\\`
+  escape    | `\x09`
+  accent    | "é"
+}
+
+fn ways_to_write(path: Str) -> List<Text> { [path, "\"{path}\""] }
+
+test "a line is refused, or else it's a rule for just the path that it writes" (
+  pieces: List<Piece>,
+) {
+  quote = each("", "\"")
+  written = quote + pieces.map(piece => piece.text).join("") + quote
+  list = parse("{header}{written}{each(" ", "\t", " \t ")}ann@x.org\n") catch _ { return }
+  [path] = list.rules.keys() else panic("expected one rule")
+  expect ways_to_write(path).has(written.trim()) and list.rules.get(path) == "ann@x.org"
+}
