@@ -106,14 +106,16 @@ fn missing(what: Str, example: Str) -> Mistake {
   Mistake { reason: "{what} is missing: add a line such as {example}" }
 }
 
+const spaces = ascii_set(" \t")
+
 // Splits a line into its last word, which is an address, and what comes before that.
 fn parse_line(line: Line) -> (Text, Email) {
-  text = line.bytes.utf8() else fail line.mistake("the line isn't UTF-8")
-  spaced = text.trim().replace("\t", " ")
-  (label, some(word)) =
-    spaced.cut_last(' ') else fail line.mistake("expected a path and then an address")
+  text = line.bytes.trim().utf8() else fail line.mistake("the line isn't UTF-8")
+  gap = text.bytes.find_last_where(byte => spaces.has(byte))
+    else fail line.mistake("expected a path and then an address")
+  word = text[gap + 1..]
   email = Email.of(word) else fail line.mistake("{word} isn't a mail address")
-  (label.trim(), email)
+  (text[..gap].trim(), email)
 }
 
 // Without quotes, a space or a star is more likely a second maintainer or a wildcard, and such a
@@ -122,7 +124,7 @@ fn parse_path(line: Line, label: Str) -> Text {
   claim if succeeds { digests.is_usual_spelling(result) }
 
   quoted = label.strip_prefix("\"")?.strip_suffix("\"")
-  if quoted is none and label.has(' ') {
+  if quoted is none and label.bytes.find_in(spaces) is not none {
     fail line.mistake("expected one path and one address (put a path with spaces in quotes)")
   }
 

@@ -77,6 +77,7 @@ test "a line that isn't a rule is refused" {
     "bin <ann@x.org>",
     "bin ann@x.org,bob@x.org",
     "bin ann@x.org bob@x.org",
+    "bin\tann@x.org\tbob@x.org",
     "bin ann@x.org\rBcc:eve@x.org",
     "*.deb ann@x.org",
     ". ann@x.org",
