@@ -60,6 +60,17 @@ test "a path that's copied from a report is a rule for that output" (name: List<
   expect owner("\"{path}\" ann@x.org", path) == "ann@x.org"
 }
 
+test "quotes that don't go around one whole path are refused" {
+  line = each(
+    `"my docs" "old docs" ann@x.org`,
+    `"my docs" ann@x.org # "old docs" bob@x.org`,
+    `"docs"/ ann@x.org`,
+    `share/"docs" ann@x.org`,
+    `"docs ann@x.org`,
+  )
+  expect mistake_in("{header}{line}\n")?.line_number == 3
+}
+
 test "an address in another case is the same maintainer" {
   expect owner("a Ann@X.org\nb ann@x.org\nb ANN@X.ORG\n", each("a", "b")) == "Ann@X.org"
 }
