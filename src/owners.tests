@@ -7,6 +7,8 @@ fn owner(rules: Str, path: Str) -> Text {
   }
 }
 
+fn in_quotes(path: Str) -> Text { `"` + path.replace(`"`, `""`) + `"` }
+
 fn mistake_in(file: [u8]) -> Mistake? {
   _ = parse(file) catch mistake { return mistake }
   none
@@ -54,10 +56,11 @@ test "a tab in quotes isn't taken for a space" {
 }
 
 test "a path that's copied from a report is a rule for that output" (name: List<u8>) {
-  escaped = concat([name, each("", `\x2d`, "\t", "é")]).replace(`\`, `\\`).replace("\n", `\n`)
+  escaped =
+    concat([name, each("", `\x2d`, "\t", "é", `" "`)]).replace(`\`, `\\`).replace("\n", `\n`)
   run = digests.parse(concat(["# time: 2027-01-07T02:00:00Z\n\\11  a", escaped, "z\n"]))
   [path] = run.digests.keys() else panic("expected one output")
-  expect owner("\"{path}\" ann@x.org", path) == "ann@x.org"
+  expect owner("{in_quotes(path)} ann@x.org", path) == "ann@x.org"
 }
 
 test "quotes that don't go around one whole path are refused" {
@@ -128,7 +131,10 @@ table Piece | text: Str {
   accent    | "é"
 }
 
-fn ways_to_write(path: Str) -> List<Text> { [path, "\"{path}\""] }
+fn ways_to_write(path: Str) -> List<Text> {
+  needs_quotes = path.bytes.any(byte => byte is ' ' | '"' | '*')
+  if needs_quotes { [in_quotes(path)] } else { [in_quotes(path), path] }
+}
 
 test "a line is refused, or else it's a rule for just the path that it writes" (
   pieces: List<Piece>,
