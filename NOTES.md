@@ -22,6 +22,7 @@
 - A path may be listed twice only with the same digest, and a rule only with the same maintainer.
 - Paths are compared as they're spelled, apart from a leading `./`, with any more slashes after it, and a rule's final `/`. So `.//bin` is `bin`, and `/bin` isn't.
 - A report shows a backslash in a path as `\\`, and each byte of a control character or of invalid UTF-8 as `\xNN`. The owner list spells such a path in the same way, and a rule that's spelled otherwise is refused.
+- A rule's quotes go around its whole path. A quote in the name itself is written twice, as in `"the ""old"" docs"`, and any other quote is refused.
 - A rule can't cover everything (`.` or `/`). The `unowned:` address does that job.
 - Addresses are ASCII, with no display name. Those that differ only in case are one maintainer, whose mail goes to the first spelling among the rules.
 - Each section of a report is sorted by path, and messages are in order of their first path.

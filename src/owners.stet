@@ -119,20 +119,32 @@ fn parse_line(line: Line) -> (Text, Email) {
 }
 
 // Without quotes, a space or a star is more likely a second maintainer or a wildcard, and such a
-// rule would quietly match nothing.
-fn parse_path(line: Line, label: Str) -> Text {
-  claim if succeeds { digests.is_usual_spelling(result) }
+// rule would quietly match nothing. So would one with a stray quote.
+fn unquote(line: Line, label: Str) -> Text {
+  if label.strip_prefix(`"`)?.strip_suffix(`"`) is some(quoted)
+      and not quoted.replace(`""`, "").has('"') {
+    return quoted.replace(`""`, `"`)
+  }
 
-  quoted = label.strip_prefix("\"")?.strip_suffix("\"")
-  if quoted is none and label.bytes.find_in(spaces) is not none {
+  if label.has('"') {
+    fail line.mistake("quotes go around one whole path (write a quote in its name twice)")
+  }
+
+  if label.bytes.find_in(spaces) is not none {
     fail line.mistake("expected one path and one address (put a path with spaces in quotes)")
   }
 
-  if quoted is none and label.has('*') {
+  if label.has('*') {
     fail line.mistake("there are no wildcards: name a file or a folder")
   }
 
-  written = quoted else label
+  label
+}
+
+fn parse_path(line: Line, label: Str) -> Text {
+  claim if succeeds { digests.is_usual_spelling(result) }
+
+  written = unquote(line, label)
   path = written[lines.leading_dot_size(written)..].trim_suffix("/")
   if path == "" or path == "." {
     fail line.mistake("name a file or a folder (unowned: gets whatever no rule covers)")
