@@ -47,14 +47,15 @@ These are proved for every input, of a run that doesn't crash or run out of memo
 
 **Reading a digest file.** src/digest_format.stet has the format that these are about.
 - A file is accepted if it's well formed, and refused otherwise. The run's time is the one in the file.
-- No line is lost, and no output is made up.
+- No line is lost, and no output is made up. A file that was cut short between two lines is still well formed.
 - Two names are never read as one, unless they differ only by a leading `./` and any slashes after it. (An unescaped CR at the end of a line is its line ending, and no part of a name.) Two runs agree about a name just if their files do.
 - No path or digest has a line break.
 
 **The reports,** for any owner list once it's been read.
+- Each rule's path is spelled as a report would spell it. That it's the path on the rule's line is only tested.
 - An output whose digest is unchanged is in no report.
 - Each changed, vanished or new output is in exactly one report, once, with the right digests. That's the report of the maintainer with the longest rule for it, or the unowned report if there's no such rule.
-- No maintainer has two reports, even if the list writes their address in different cases, and no report is empty.
+- No maintainer has two reports, even if the list writes their address in different cases, and no report is empty. The unowned report is a separate one, even if it goes to a maintainer's address.
 - A report's paths are sorted, and the reports are in order of their first paths. The list of what drifted doesn't depend on the order of a digest file's lines.
 
 **The messages.**
@@ -67,7 +68,7 @@ These are proved for every input, of a run that doesn't crash or run out of memo
 - The messages are composed from the three files that were named, and last night's run is the earlier one.
 - They're handed to the mail library in order, none twice, each with its own text, sender and recipient. Nothing else is sent. The rest are tried after a failure, unless it's judged to be the relay's fault.
 - Apart from `--help`, a real run exits with 0 only if the library says that the relay accepted every one. The proof stops at that library, and doesn't see the socket.
-- A dry run doesn't use the network, and exits with 0 only if the mbox file was saved.
+- A dry run doesn't use the network. Apart from `--help`, it exits with 0 only if the mbox file was saved.
 - After exit code 2, no mail was sent and no mbox file was written.
 
 The compiler also checks that composing the messages can't see the clock, random numbers or anything else outside the inputs.
@@ -79,7 +80,7 @@ The compiler also checks that composing the messages can't see the clock, random
 - The rest of reading the owner list, including that no rule is lost.
 - The subject and the introduction, and that an identifier has the run's date and the report's fingerprint.
 - That a message has each header just once, and that its body decodes to the report.
-- What's in the mbox file, and that it's what a real run sends, also after a crash. The whole path from files to mail is compared with a simple model on generated inputs. That also tests that reordering the files' lines changes no byte of the mail.
+- What's in the mbox file, and that it's what a real run sends, also after a crash. The whole path from files to mail is compared with a simple model on generated inputs. That also tests that reordering the files' lines changes no byte of the mail. It can if the owner list writes one address in different cases, since the first is used.
 - That a good run exits with 0, which failures get 1 or 2 and which are the relay's fault, the words on standard error, and TLS and the login.
 
 It works in memory. Three million outputs that had all drifted took 10 seconds and under 3 GB.

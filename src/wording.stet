@@ -41,7 +41,8 @@ pub fn body(report: Report, previous_run_at: Moment, run_at: Moment) -> Text {
 }
 
 // Split a listing into lines, as its reader does. The indented ones are each output's own lines,
-// once each, and no others. So an odd name can't hide an output, or pass for a second one.
+// once each, and no others. So an odd name can't remove a line or add one. A name that starts with
+// spaces can still look like a digest's line.
 pub proof fn listing_has_just_its_outputs(entries: [Drift]) {
   require every entry in entries { fits_its_lines(entry) }
   claim listing_of(entries).parts('\n') == listing_lines(entries) + [""]
