@@ -4,6 +4,11 @@
 - **Does a maintainer with no drift get a mail?** The spec says "mails each maintainer one report", and also that the mail is about what drifted. For now they get none, so a quiet night sends nothing.
 - **Who gets the report of unowned paths?** The owner list names an address. If that is also a maintainer's, it gets two mails: its own report, and the unowned one.
 - **Should a rerun skip the mail that already went out?** For now the tool keeps no state and sends it all again, with the same identifiers. Many mailboxes hide such a copy, but not all.
+- **Should a digest file have to prove that it's whole?** For now it needn't, so a job that crashes between two lines has the rest of its outputs mailed as vanished, with exit code 0. A required last line, such as `# end`, would catch that, but each job would have to write it.
+- **Should the owner list have to end with a line ending?** For now it needn't, since people edit it by hand. So a list that's cut short at `ann@example.co` sends Ann's report to that domain.
+- **Should a rule that covers no output be reported?** For now it isn't, since its folder may not be built yet. So with a slip such as `bin:`, `bin//` or `/bin` for `bin`, those outputs go to a shorter rule's maintainer or the unowned report, with no warning.
+- **Should each message have its own connection?** For now they share one, which is only reopened if the relay closes it. A relay that allows N messages on a connection, and then refuses more but stays connected, refuses the same maintainers on every rerun. Each is named, with exit code 1. A connection for each would get through, at the cost of a login for each.
+- **Should a run give up on a relay that hangs after its greeting?** For now each message is tried, and waits 5 minutes, or 10 if it's the final answer that's missing. With 100 maintainers that's over 8 hours, and nothing is printed until the end.
 
 ## Rules that must always hold
 1. The same two digest files and owner list always yield byte-identical messages.
@@ -30,4 +35,4 @@
 - A report is never split or shortened, even if it's too large for the relay.
 - A refused message doesn't stop the others. If the relay itself is down or refuses the login, the rest aren't tried. Nothing is retried within a run.
 - A run that succeeds prints nothing. A real run checks its settings even if it has no mail to send.
-- A dry run replaces the mbox file whole, with an empty one if nothing drifted, and refuses to replace an input. The file has LF line endings, where SMTP has CR LF.
+- A dry run replaces the mbox file whole, with an empty one if nothing drifted, and refuses to replace an input. The file has LF line endings, where SMTP has CR LF, and quotes a line that starts with `From ` as mboxrd does.
