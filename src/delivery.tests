@@ -47,3 +47,80 @@ test "a relay that takes two messages on a connection gets all five" with scenar
     })
   }
 }
+
+// What a relay may do with one try, and the words for a report that ends that way.
+table Move       | reply: Reply               | words: Str {
+  accept         | :accept                    | ""
+  defer_sender   | :refuse(:sender, 451)      | "not sent: the relay answered 451 no"
+  reject_address | :refuse(:recipient, 550)   | "not sent: the relay answered 550 no"
+  shut_down      | :refuse(:recipient, 421)   | "not sent: the relay answered 421 no"
+  ask_for_login  | :refuse(:recipient, 530)   | "not sent: the relay answered 530 no"
+  defer_data     | :refuse(:data, 452)        | "not sent: the relay answered 452 no"
+  reject_text    | :refuse(:end_of_data, 554) | "not sent: the relay answered 554 no"
+}
+
+data Expected { connections: List<Int> = [], received: List<Text> = [], stderr: Text = "" }
+
+// Works out from the rules what the relay should see, and what the user should be told.
+fn model(reports: [Text], moves: [Move]) -> Expected {
+  var expected = Expected {}, connection = 1, has_given_up = false
+  for at, name in names {
+    if has_given_up {
+      expected.stderr.add("driftmail: {name}@x.org: not sent: not tried\n")
+      continue
+    }
+
+    is_shared = expected.connections.has(connection)
+    expected.connections.push(connection)
+    if is_shared and moves[expected.connections.size - 1].reply is :refuse(_, _) {
+      connection += 1
+      expected.connections.push(connection)
+    }
+
+    move = moves[expected.connections.size - 1]
+    if move is :accept {
+      expected.received.push(reports[at])
+    } else {
+      expected.stderr.add("driftmail: {name}@x.org: {move.words}\n")
+    }
+
+    if move is :shut_down { connection += 1 }
+    has_given_up = move is :ask_for_login
+  }
+
+  expected
+}
+
+test "whatever the relay does, each report gets the tries that the rules give it" (
+  moves: [Move; 10],
+) with scenarios, FakeRelay = Relay { script: moves.map(move => move.reply) } {
+  with_reports(reports => {
+    expected = model(reports, moves)
+    exit_code = if expected.stderr.is_empty() { 0 } else { 1 }
+    expect run_command(real_run) == CommandResult { exit_code, stderr: expected.stderr }
+    expect FakeRelay.received() == expected.received
+    expect FakeRelay.connection_of_each_try() == expected.connections
+  })
+}
+
+fn any_reply(kind: u8, step: Step) -> Reply {
+  replies: List<Reply> = [:accept, :hang_up(step), :go_silent(step)]
+  (replies + [421, 451, 550].map(code => Reply.refuse(step, code)))[Int(kind) % 6]
+}
+
+test "whatever the relay does, it gets no report twice, and each that it lacks is named" (
+  script: List<(u8, Step)>,
+)
+    with scenarios,
+      FakeRelay = Relay { script: script.map(((kind, step)) => any_reply(kind, step)) } {
+  with_reports(reports => {
+    run = run_command(real_run)
+    received = FakeRelay.received()
+    expect received == reports.filter(report => received.has(report))
+    expect run.exit_code == if run.stderr.is_empty() { 0 } else { 1 }
+    for at, name in names {
+      expect run.stderr.count(" {name}@x.org: ") <= 1
+      expect run.stderr.contains(" {name}@x.org: not sent: ") == not received.has(reports[at])
+    }
+  })
+}
