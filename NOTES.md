@@ -7,7 +7,6 @@
 - **Should a digest file have to prove that it's whole?** For now it needn't, so a job that crashes between two lines has the rest of its outputs mailed as vanished, with exit code 0. A required last line, such as `# end`, would catch that, but each job would have to write it.
 - **Should the owner list have to end with a line ending?** For now it needn't, since people edit it by hand. So a list that's cut short at `ann@example.co` sends Ann's report to that domain.
 - **Should a rule that covers no output be reported?** For now it isn't, since its folder may not be built yet. So with a slip such as `bin:`, `bin//` or `/bin` for `bin`, those outputs go to a shorter rule's maintainer or the unowned report, with no warning.
-- **Should each message have its own connection?** For now they share one, which is only reopened if the relay closes it. A relay that allows N messages on a connection, and then refuses more but stays connected, refuses the same maintainers on every rerun. Each is named, with exit code 1. A connection for each would get through, at the cost of a login for each.
 - **Should a run give up on a relay that hangs after its greeting?** For now each message is tried, and waits 5 minutes, or 10 if it's the final answer that's missing. With 100 maintainers that's over 8 hours, and nothing is printed until the end.
 
 ## Rules that must always hold
@@ -18,6 +17,7 @@
 5. No two messages from one run share an identifier.
 6. A dry run sends nothing, and writes the messages that a real run would send.
 7. A run never ends in success unless the relay accepted every report.
+8. No run sends a report again that the relay accepted or may have accepted.
 
 ## Other rules
 - Last night's time has to be earlier than tonight's, so swapped files, or one file given twice, are refused. So is a time before 1970. Mail shows times in UTC.
@@ -33,6 +33,8 @@
 - Each section of a report is sorted by path, and messages are in order of their first path.
 - An identifier is the maintainer's address in hex (or `unowned`), the run's date and a fingerprint of the report, at the sender's domain. So if a rerun's report says something else, it has a new identifier and isn't hidden as a copy.
 - A report is never split or shortened, even if it's too large for the relay.
-- A refused message doesn't stop the others. If the relay itself is down or refuses the login, the rest aren't tried. Nothing is retried within a run.
+- A refused message doesn't stop the others. If the relay itself is down or refuses the login, the rest aren't tried.
+- Reports share a connection. One that's refused on a connection that an earlier report has used gets one more try, with the same bytes, on a new one, and only that answer counts. A refused login is never tried again.
+- If the relay closes a connection between two reports, the mail library opens another without saying so. A report that's refused on that one may get the extra try too.
 - A run that succeeds prints nothing. A real run checks its settings even if it has no mail to send.
 - A dry run replaces the mbox file whole, with an empty one if nothing drifted, and refuses to replace an input. The file has LF line endings, where SMTP has CR LF, and quotes a line that starts with `From ` as mboxrd does.

@@ -48,6 +48,16 @@ test "a relay that takes two messages on a connection gets all five" with scenar
   }
 }
 
+test "a refusal that the library has tried on a new connection isn't tried a third time"
+    with scenarios,
+      FakeRelay = Relay { script: [:accept, :refuse(:sender, 421), :refuse(:sender, 421)] } {
+  with_reports(_ => {
+    stderr = "driftmail: bob@x.org: not sent: the relay answered 421 no\n"
+    expect run_command(real_run) == CommandResult { exit_code: 1, stderr }
+    expect FakeRelay.connection_of_each_try() == [1, 1, 2, 3, 3, 3]
+  })
+}
+
 // What a relay may do with one try, and the words for a report that ends that way.
 table Move       | reply: Reply               | words: Str {
   accept         | :accept                    | ""

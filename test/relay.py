@@ -31,6 +31,7 @@ class Relay(socketserver.StreamRequestHandler):
 
     def handle(self):
         relay = self.server
+        taken = 0
         self.reply("220 ready")
         while line := self.rfile.readline().decode().strip():
             if line.startswith("EHLO"):
@@ -44,7 +45,11 @@ class Relay(socketserver.StreamRequestHandler):
                 self.rfile = self.connection.makefile("rb")
             elif line.startswith("AUTH PLAIN "):
                 relay.logins.append(base64.b64decode(line.split()[2]))
-                self.reply("235 ok" if relay.logins[-1] == b"\0job\0secret" else "535 no")
+                is_right = relay.logins[-1] == b"\0job\0secret" and relay.logins_left > 0
+                relay.logins_left -= 1
+                self.reply("235 ok" if is_right else "535 no")
+            elif line.startswith("MAIL") and taken == relay.limit:
+                self.reply("451 4.7.0 too many messages")
             elif line == f"RCPT TO:<{relay.unknown_user}>":
                 self.reply("550 5.1.1 no such user")
             elif line == "DATA":
@@ -52,6 +57,9 @@ class Relay(socketserver.StreamRequestHandler):
                 text = b"".join(iter(self.rfile.readline, b".\r\n"))
                 relay.received.append(text.replace(b"\r\n.", b"\r\n").replace(b"\r\n", b"\n"))
                 self.reply("250 queued")
+                taken += 1
+                if taken == relay.hang_up_after:
+                    return
             elif line == "QUIT":
                 return
             else:
@@ -63,7 +71,10 @@ relay = socketserver.TCPServer(("127.0.0.1", PORT), Relay)
 threading.Thread(target=relay.serve_forever, daemon=True).start()
 
 
-def run(*options, has_tls=False, unknown_user=None, **settings):
+def run(
+    *options, has_tls=False, unknown_user=None, limit=None, hang_up_after=None, logins=9, **settings
+):
+    relay.limit, relay.hang_up_after, relay.logins_left = limit, hang_up_after, logins
     relay.has_tls, relay.unknown_user, relay.received, relay.logins = has_tls, unknown_user, [], []
     done = subprocess.run(
         [PROGRAM, "old", "new", "owners", *options],
@@ -102,6 +113,19 @@ assert relay.received == [ann, bob, unowned] and len(relay.logins) == 1
 # A wrong password is tried only once.
 assert run(has_tls=True, SMTP_LOGIN="job:wrong@127.0.0.1", **trust)[0] == 1
 assert relay.received == [] and len(relay.logins) == 1
+
+# Each new connection has its own TLS and login.
+assert run(has_tls=True, limit=1, **login, **trust) == (0, [])
+assert relay.received == [ann, bob, unowned] and len(relay.logins) == 3
+
+# A password that stops working is tried only once too, whichever side closed the connection.
+for reason in [{"limit": 1}, {"hang_up_after": 1}]:
+    code, problems = run(has_tls=True, logins=1, **reason, **login, **trust)
+    assert code == 1 and problems == [
+        "driftmail: bob@x.org: not sent: the relay answered 535",
+        "driftmail: release@x.org: not sent: not tried",
+    ]
+    assert relay.received == [ann] and len(relay.logins) == 2
 
 # Neither mail nor the password goes to a relay that has no TLS, or one that isn't trusted.
 code, problems = run(**login)
