@@ -1,6 +1,6 @@
 // These tests run the real main against a relay that follows a script.
 import extra/mbox
-import server/scenarios { CommandResult, read_file, run_command, write_file }
+import server/scenarios { CommandResult, read_file, run_command, start_command, wait, write_file }
 import ./fake_relay { FakeRelay, Relay, Reply, Step }
 import ./main as tool
 
@@ -55,6 +55,27 @@ test "a refusal that the library has tried on a new connection isn't tried a thi
     stderr = "driftmail: bob@x.org: not sent: the relay answered 421 no\n"
     expect run_command(real_run) == CommandResult { exit_code: 1, stderr }
     expect FakeRelay.connection_of_each_try() == [1, 1, 2, 3, 3, 3]
+  })
+}
+
+test "a silent relay is given up after three reports, and each is named as it fails"
+    with scenarios, FakeRelay = Relay { limit: 0, over_limit: :go_silent(:sender) } {
+  with_reports(_ => {
+    process = start_command(real_run)
+    var stderr = ""
+    for name in ["ann", "bob", "cy"] {
+      wait(4m + 50s)
+      expect process.stderr() == stderr
+      wait(11s)
+      stderr.add(
+        "driftmail: {name}@x.org: not sent: the exchange with the relay broke off at the sender step\n"
+      )
+      expect process.stderr().starts_with(stderr)
+    }
+
+    for name in ["di", "ed"] { stderr.add("driftmail: {name}@x.org: not sent: not tried\n") }
+    expect process.exit_code() == 1 and process.stderr() == stderr
+    expect FakeRelay.connection_of_each_try() == [1, 2, 3]
   })
 }
 
