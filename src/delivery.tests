@@ -5,6 +5,7 @@ import ./fake_relay { FakeRelay, Relay, Reply, Step }
 import ./main as tool
 
 const names: List<Text> = ["ann", "bob", "cy", "di", "ed"]
+const broke_off = "the exchange with the relay broke off at the"
 const real_run = "old new owners --no-tls"
 
 // Each of the five maintainers has a report. The scene gets those, as a dry run saves them.
@@ -67,9 +68,7 @@ test "a silent relay is given up after three reports, and each is named as it fa
       wait(4m + 50s)
       expect process.stderr() == stderr
       wait(11s)
-      stderr.add(
-        "driftmail: {name}@x.org: not sent: the exchange with the relay broke off at the sender step\n"
-      )
+      stderr.add("driftmail: {name}@x.org: not sent: {broke_off} sender step\n")
       expect process.stderr().starts_with(stderr)
     }
 
@@ -88,6 +87,11 @@ table Move       | reply: Reply               | words: Str {
   ask_for_login  | :refuse(:recipient, 530)   | "not sent: the relay answered 530 no"
   defer_data     | :refuse(:data, 452)        | "not sent: the relay answered 452 no"
   reject_text    | :refuse(:end_of_data, 554) | "not sent: the relay answered 554 no"
+  drop_address   | :hang_up(:recipient)       | "not sent: {broke_off} recipients step"
+  drop_text      | :hang_up(:end_of_data)     | "may or may not have been sent: {broke_off} end of data step"
+  ignore_sender  | :go_silent(:sender)        | "not sent: {broke_off} sender step"
+  ignore_data    | :go_silent(:data)          | "not sent: {broke_off} data step"
+  ignore_text    | :go_silent(:end_of_data)   | "may or may not have been sent: {broke_off} end of data step"
 }
 
 data Expected { connections: List<Int> = [], received: List<Text> = [], stderr: Text = "" }
@@ -95,6 +99,7 @@ data Expected { connections: List<Int> = [], received: List<Text> = [], stderr: 
 // Works out from the rules what the relay should see, and what the user should be told.
 fn model(reports: [Text], moves: [Move]) -> Expected {
   var expected = Expected {}, connection = 1, has_given_up = false
+  var unanswered = List<Bool>()
   for at, name in names {
     if has_given_up {
       expected.stderr.add("driftmail: {name}@x.org: not sent: not tried\n")
@@ -109,29 +114,44 @@ fn model(reports: [Text], moves: [Move]) -> Expected {
     }
 
     move = moves[expected.connections.size - 1]
-    if move is :accept {
-      expected.received.push(reports[at])
-    } else {
+    if move is :accept | :drop_text | :ignore_text { expected.received.push(reports[at]) }
+    if move is not :accept {
       expected.stderr.add("driftmail: {name}@x.org: {move.words}\n")
     }
 
-    if move is :shut_down { connection += 1 }
-    has_given_up = move is :ask_for_login
+    unanswered.push(move.reply is :hang_up(_) | :go_silent(_))
+    if move is :shut_down or unanswered[at] { connection += 1 }
+    has_given_up = move is :ask_for_login or unanswered.last_items(3) == [true, true, true]
   }
 
   expected
 }
 
+fn expect_modeled_run(reports: [Text], moves: [Move]) {
+  expected = model(reports, moves)
+  exit_code = if expected.stderr.is_empty() { 0 } else { 1 }
+  expect run_command(real_run) == CommandResult { exit_code, stderr: expected.stderr }
+  expect FakeRelay.received() == expected.received
+  expect FakeRelay.connection_of_each_try() == expected.connections
+}
+
 test "whatever the relay does, each report gets the tries that the rules give it" (
   moves: [Move; 10],
 ) with scenarios, FakeRelay = Relay { script: moves.map(move => move.reply) } {
-  with_reports(reports => {
-    expected = model(reports, moves)
-    exit_code = if expected.stderr.is_empty() { 0 } else { 1 }
-    expect run_command(real_run) == CommandResult { exit_code, stderr: expected.stderr }
-    expect FakeRelay.received() == expected.received
-    expect FakeRelay.connection_of_each_try() == expected.connections
+  with_reports(reports => expect_modeled_run(reports, moves))
+}
+
+test "only three unanswered reports in a row end the run, in whatever order replies come"
+    with scenarios {
+  moves = List.filled_by(10, at => if at < 4 {
+    each(Move.accept, :defer_data, :drop_address)
+  } else {
+    :ignore_text
   })
+
+  with FakeRelay = Relay { script: moves.map(move => move.reply) } {
+    with_reports(reports => expect_modeled_run(reports, moves))
+  }
 }
 
 fn any_reply(kind: u8, step: Step) -> Reply {
