@@ -7,7 +7,6 @@
 - **Should a digest file have to prove that it's whole?** For now it needn't, so a job that crashes between two lines has the rest of its outputs mailed as vanished, with exit code 0. A required last line, such as `# end`, would catch that, but each job would have to write it.
 - **Should the owner list have to end with a line ending?** For now it needn't, since people edit it by hand. So a list that's cut short at `ann@example.co` sends Ann's report to that domain.
 - **Should a rule that covers no output be reported?** For now it isn't, since its folder may not be built yet. So with a slip such as `bin:`, `bin//` or `/bin` for `bin`, those outputs go to a shorter rule's maintainer or the unowned report, with no warning.
-- **Should a run give up on a relay that hangs after its greeting?** For now each message is tried, and waits 5 minutes, or 10 if it's the final answer that's missing. With 100 maintainers that's over 8 hours, and nothing is printed until the end.
 
 ## Rules that must always hold
 1. The same two digest files and owner list always yield byte-identical messages.
@@ -33,7 +32,9 @@
 - Each section of a report is sorted by path, and messages are in order of their first path.
 - An identifier is the maintainer's address in hex (or `unowned`), the run's date and a fingerprint of the report, at the sender's domain. So if a rerun's report says something else, it has a new identifier and isn't hidden as a copy.
 - A report is never split or shortened, even if it's too large for the relay.
-- A refused message doesn't stop the others. If the relay itself is down or refuses the login, the rest aren't tried.
+- A refused message doesn't stop the others. If the relay itself is down or refuses the login, the rest aren't tried. It counts as down if a new connection fails before it's ready for mail, even by silence.
+- A run also gives up once three reports in a row have ended without an answer, whether the relay went silent or hung up. An acceptance or a refusal starts the count again, and a reply that makes no sense counts as none. Each wait for an answer is up to 5 minutes, or 10 for a report's last.
+- Each failed report is named once on standard error, as soon as it has failed. Those that are given up are named as not tried.
 - Reports share a connection. One that's refused on a connection that an earlier report has used gets one more try, with the same bytes, on a new one, and only that answer counts. A refused login is never tried again.
 - If the relay closes a connection between two reports, the mail library opens another without saying so. A report that's refused on that one may get the extra try too.
 - A run that succeeds prints nothing. A real run checks its settings even if it has no mail to send.

@@ -36,7 +36,7 @@ Leave out `--dry-run`, and name your relay:
 
 TLS is required, and `SMTP_LOGIN` is optional. `SSL_CERT_FILE` can name your own root certificates. For a relay on this machine that has no TLS, pass `--no-tls`.
 
-The reports share a connection. Since a relay may limit the messages on one, a report that's refused on a used connection gets one more try on a new one.
+The reports share a connection. Since a relay may limit the messages on one, a report that's refused on a used connection gets one more try on a new one. A run gives up once three reports in a row have had no answer.
 
 | Exit code | Meaning |
 |-|-|
@@ -68,7 +68,8 @@ These are proved for every input, of a run that doesn't crash or run out of memo
 
 **Sending.**
 - The messages are composed from the three files that were named, and last night's run is the earlier one.
-- They're handed to the mail library in order, each with its own text, sender and recipient. Nothing else is sent. The rest are tried after a failure, unless it's judged to be the relay's fault.
+- They're handed to the mail library in order, each with its own text, sender and recipient. Nothing else is sent.
+- The rest are tried after a failure, unless it's judged to be the relay's fault, or it's the third in a row that's judged to have had no answer. After either of those, the run stops.
 - None is handed over more than twice. It's only handed over again if the library said that it wasn't sent, and never after a refused login.
 - Apart from `--help`, a real run exits with 0 only if the library says that the relay accepted every one. The proof stops at that library, and doesn't see the socket.
 - A dry run doesn't use the network. Apart from `--help`, it exits with 0 only if the mbox file was saved.
@@ -85,6 +86,6 @@ The compiler also checks that composing the messages can't see the clock, random
 - That a message has each header just once, and that its body decodes to the report.
 - What's in the mbox file, and that it's what a real run sends, also after a crash. The whole path from files to mail is compared with a simple model on generated inputs. That also tests that reordering the files' lines changes no byte of the mail. It can if the owner list writes one address in different cases, since the first is used.
 - Which refusals get a second try, and that it's on a new connection. That's compared with a model, on generated replies from a relay.
-- That a good run exits with 0, which failures get 1 or 2 and which are the relay's fault, the words on standard error, and TLS and the login.
+- That a good run exits with 0, which failures get 1 or 2, which are the relay's fault or had no answer, what's on standard error and when, and TLS and the login.
 
 It works in memory. Three million outputs that had all drifted took 10 seconds and under 3 GB.

@@ -35,9 +35,26 @@ fn Refusal.is_from_new_connection(self) -> Bool {
   @stage is :greeting | :hello | :tls | :sign_in or @stage is :sender and @code == closing_code
 }
 
-// Returns a line for each message that the relay didn't confirm. One maintainer's bad address
-// doesn't hold up the others' mail.
-pub fn send_all(relay: mail.Relay, batch: [Message]) -> List<Text> {
+// Each unanswered message can cost minutes, so the run ends after this many in a row.
+const max_unanswered = 3
+
+spec fn went_unanswered(turn: CallOf<deliver>) -> Bool {
+  turn.result is some(some(setback)) and setback.refusal is none
+}
+
+// The relay itself has failed, or the last three messages have all gone unanswered.
+spec fn is_hopeless() -> Bool {
+  turns = deliver.calls
+  (any deliver(_, _, _) returned some(setback) { setback.is_relays_fault })
+    or turns.size >= 3
+      and went_unanswered(turns[turns.size - 1])
+      and went_unanswered(turns[turns.size - 2])
+      and went_unanswered(turns[turns.size - 3])
+}
+
+// Returns true if the relay accepted every message, and complains of each other one as soon as it
+// has failed. One maintainer's bad address doesn't hold up the others' mail.
+pub fn send_all(relay: mail.Relay, batch: [Message], complain: fn(Str)) -> Bool {
   // The messages get one turn each, in order, and nothing else is sent.
   claim before deliver(_, message, _) {
     deliver.calls.size < batch.size and message == batch[deliver.calls.size]
@@ -45,53 +62,59 @@ pub fn send_all(relay: mail.Relay, batch: [Message]) -> List<Text> {
 
   claim never uses network except [deliver, mail.Session.close]
 
-  // If there's nothing to report, each message was sent, and none had a setback.
-  claim if result.is_empty() { deliver.calls.size == batch.size and deliver never failed }
-  claim if result.is_empty() {
-    every message in batch { deliver(message: message) returned _ }
+  // It's true just if no message had a setback, and then each was sent.
+  claim result == every deliver(_, _, _) returned setback { setback is none }
+  claim if result { deliver.calls.size == batch.size }
+  claim if result {
+    every message in batch { deliver(message: message) returned none }
   }
 
-  // A problem is only reported after a setback, and only the relay's own keeps the rest from being
-  // tried.
-  claim if deliver never failed { result.is_empty() }
-  claim deliver.calls.size == batch.size
-    or any deliver(_, _, _) failed setback { setback.is_relays_fault }
-  claim before deliver(_, _, _) {
-    every deliver(_, _, _) failed setback { not setback.is_relays_fault }
-  }
+  // It gives up as soon as going on is hopeless, and no sooner.
+  claim before deliver(_, _, _) { not is_hopeless() }
+  claim deliver.calls.size == batch.size or is_hopeless()
 
-  var session = mail.new_session(relay, mail.Options {}), problems = List<Text>()
-  var is_connection_used = false
+  var session = mail.new_session(relay, mail.Options {}), is_connection_used = false
+  var is_all_accepted = true, unanswered_in_a_row = 0
   for at, message in batch {
-    deliver(edit session, message, is_connection_used) catch setback {
-      problems.push("{message.recipient}: {setback.description}")
+    invariant deliver.calls.size == at and 0 <= unanswered_in_a_row < max_unanswered
+    invariant (unanswered_in_a_row >= 1) == (at >= 1 and went_unanswered(deliver.calls[at - 1]))
+    invariant (unanswered_in_a_row == 2)
+      == (at >= 2
+        and went_unanswered(deliver.calls[at - 1])
+        and went_unanswered(deliver.calls[at - 2]))
 
-      // Trying a wrong password once for each maintainer could lock the account.
-      if setback.is_relays_fault {
-        for skipped in batch[at + 1..] { problems.push("{skipped.recipient}: not sent: not tried") }
-        break
-      }
-
-      is_connection_used = setback.refusal is some(refusal) and refusal.code != closing_code
+    setback = deliver(edit session, message, is_connection_used) else {
+      is_connection_used = true
+      unanswered_in_a_row = 0
       continue
     }
 
-    is_connection_used = true
+    complain("{message.recipient}: {setback.description}")
+    is_all_accepted = false
+    is_connection_used = setback.refusal is some(refusal) and refusal.code != closing_code
+    unanswered_in_a_row = if setback.refusal is none { unanswered_in_a_row + 1 } else { 0 }
+
+    // Trying a wrong password once for each maintainer could lock the account.
+    if setback.is_relays_fault or unanswered_in_a_row == max_unanswered {
+      for skipped in batch[at + 1..] { complain("{skipped.recipient}: not sent: not tried") }
+      break
+    }
   }
 
   session.close()
-  problems
+  is_all_accepted
 }
 
-// A relay may limit the messages on one connection, and its code doesn't say when that's the
-// reason. So any refusal on a used connection gets one more try, on a new one.
-fn deliver(edit session: mail.Session, message: Message, is_connection_used: Bool) {
+// Returns none if the message was accepted. A relay may limit the messages on one connection, and
+// its code doesn't say when that's the reason. So any refusal on a used connection gets one more
+// try, on a new one.
+fn deliver(edit session: mail.Session, message: Message, is_connection_used: Bool) -> Setback? {
   claim before send(_, sent) { sent == message }
   claim send.calls.size <= if is_connection_used { 2 } else { 1 }
   claim never uses network except [send, mail.Session.close]
 
   // Only the last answer counts.
-  claim succeeds == last send returned _
+  claim (result is none) == last send returned _
 
   // A message that the relay accepted, or may have, is never sent again. Nor is a password that it
   // refused.
@@ -103,11 +126,13 @@ fn deliver(edit session: mail.Session, message: Message, is_connection_used: Boo
   }
 
   send(edit session, message) catch setback {
-    refusal = setback.refusal else fail setback
-    if not is_connection_used or refusal.is_from_new_connection() { fail setback }
+    refusal = setback.refusal else return setback
+    if not is_connection_used or refusal.is_from_new_connection() { return setback }
     session.close()
-    send(edit session, message)
+    send(edit session, message) catch second { return second }
   }
+
+  none
 }
 
 // This sends the text that a dry run would save, so the library adds no date or identifier.
@@ -167,6 +192,7 @@ fn setback_of(receipt: mail.Receipt, may_be_sent: Bool) -> Setback {
   Setback {
     description: "{outcome}: {reason}",
     refusal: if is_refused { Refusal { stage: receipt.stage, code: receipt.code } } else { none },
-    is_relays_fault: receipt.is_server_fault,
+    // A used connection that has gone silent says nothing of how a new one would fare.
+    is_relays_fault: receipt.is_server_fault and receipt.stage is not :reset,
   }
 }

@@ -78,6 +78,17 @@ test "a silent relay is given up after three reports, and each is named as it fa
   })
 }
 
+test "silence between two reports counts as one unanswered report"
+    with scenarios, FakeRelay = Relay { ignores_reset: true } {
+  with_reports(reports => {
+    stderr = ["bob", "di"]
+      .map(name => "driftmail: {name}@x.org: not sent: {broke_off} reset step\n")
+      .join("")
+    expect run_command(real_run) == CommandResult { exit_code: 1, stderr }
+    expect FakeRelay.received() == [reports[0], reports[2], reports[4]]
+  })
+}
+
 // What a relay may do with one try, and the words for a report that ends that way.
 table Move       | reply: Reply               | words: Str {
   accept         | :accept                    | ""

@@ -16,11 +16,18 @@ pub data Relay {
   script: List<Reply> = [],  // the reply to each try in turn, after which it accepts the rest
   limit: Int? = none,        // how many tries a connection may have
   over_limit: Reply = :accept,
-  tries: List<Int> = [],  // the number of each try's connection, from 1
-  kept: List<Text> = [],  // each text that arrived whole and wasn't refused
+  ignores_reset: Bool = false,  // it never answers RSET, which comes between two messages
+  tries: List<Int> = [],        // the number of each try's connection, from 1
+  kept: List<Text> = [],        // each text that arrived whole and wasn't refused
 }
 
-pub shared port FakeRelay = Relay { begin_try, keep, connection_of_each_try, received }
+pub shared port FakeRelay = Relay {
+  begin_try,
+  answers_reset,
+  keep,
+  connection_of_each_try,
+  received,
+}
 
 pub fn Relay.begin_try(edit self, connection: Int) -> Reply {
   @tries.push(connection)
@@ -30,6 +37,8 @@ pub fn Relay.begin_try(edit self, connection: Int) -> Reply {
 
   @script.get(@tries.size - 1) else :accept
 }
+
+pub fn Relay.answers_reset(self) -> Bool { not @ignores_reset }
 
 pub fn Relay.keep(edit self, text: Text) { @kept.push(text) }
 
@@ -55,6 +64,7 @@ fn talk(client: net.Conn, connection: Int) {
       "MAIL" => :sender
       "RCPT" => :recipient
       "DATA" => :data
+      "RSET" if not FakeRelay.answers_reset() => continue
       "QUIT" => return
       else => {
         client.add("250 ok\r\n")

@@ -23,7 +23,8 @@ Options is cli.Cli {
   previous as "PREVIOUS", current as "CURRENT", owner_list as "OWNERS", dry_run as "--dry-run MBOX"
 }
 
-type Failure = bad_input(Text) | not_delivered(List<Text>)
+// A message that wasn't sent has been named already, as it failed.
+type Failure = bad_input(Text) | not_saved(Text) | not_sent
 
 fn load<T: Owned>(file: cli.File, parse: fn([u8]) -> T fails Mistake) -> T {
   contents = io.read(file.path()) catch e { fail Failure.bad_input(e.unquoted()) }
@@ -80,7 +81,7 @@ fn save_mbox(options: Options, mbox: Path, batch: [Message]) {
 
     io.save_or_print(mbox, add => for message in batch { add(delivery.mbox_entry(message)) })
   } catch io.Error(e) {
-    fail Failure.not_delivered([e.unquoted()])
+    fail Failure.not_saved(e.unquoted())
   }
 }
 
@@ -111,8 +112,8 @@ fn configured_relay(no_tls: Bool) -> mail.Relay {
 
 // The settings are checked even when there's no mail, so a mistake shows before it matters.
 fn send(options: Options, batch: [Message]) {
-  problems = delivery.send_all(configured_relay(options.no_tls), batch)
-  if not problems.is_empty() { fail Failure.not_delivered(problems) }
+  is_all_accepted = delivery.send_all(configured_relay(options.no_tls), batch, complain)
+  if not is_all_accepted { fail Failure.not_sent }
 }
 
 // The messages were composed from these options' files, and all of them went where the options say.
@@ -122,7 +123,7 @@ spec fn is_delivered(options: Options) -> Bool {
       and if options.dry_run is some(mbox) {
         any save_mbox(_, path, saved) returned _ { path == mbox.path() and saved == batch }
       } else {
-        any delivery.send_all(_, sent) returned problems { sent == batch and problems.is_empty() }
+        any delivery.send_all(_, sent, _) returned true { sent == batch }
       }
   }
 }
@@ -164,8 +165,9 @@ fn main() -> u8 {
   options = cli.read<Options>("driftmail") catch e { return cli.report(e) }
   run(options) catch failure {
     match failure {
-      :not_delivered(problems) => {
-        for problem in problems { complain(problem) }
+      :not_sent => return 1
+      :not_saved(problem) => {
+        complain(problem)
         return 1
       }
       :bad_input(problem) => {
