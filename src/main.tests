@@ -362,3 +362,64 @@ test "the mail matches a simple model, in whatever order the lines come" (
     expect read_file("again") == read_file("out")
   })
 }
+
+const whole_listing = "aa  bin/a\nbb  lib/b\ncc  lib/c\n"
+
+fn write_inputs(old_listing: Str, new_listing: Str) {
+  write_file("old", last_night + old_listing)
+  write_file("new", tonight + new_listing)
+  write_file("owners", "{addresses}bin ann@x.org\nlib bob@x.org\n")
+}
+
+test "with --require-end, a digest file that doesn't end with # end is refused" with scenarios {
+  with_tool(() => {
+    write_inputs("{whole_listing}# end\n", "{whole_listing}# end\n")
+    (name, time) = each(("old", last_night), ("new", tonight))
+    ending = each(
+      "",
+      "# end\nbb  lib/b\n",
+      "# ended early\n",
+      "# end\n# more\n",
+      "#end\n",
+      " # end\n",
+      "# end \n",
+      "# END\n",
+      "# end\r\r\n",
+      "bb",
+    )
+    write_file(name, each("{time}aa  bin/a\n{ending}", ""))
+
+    since = checkpoint()
+    expect_refusal(
+      "{each(dry_run, real_run)} --require-end",
+      "{name}: the last line isn't # end, so the file may be cut short",
+    )
+    expect received(since) == []
+  })
+}
+
+test "files that end with # end give the same mail with --require-end as without" with scenarios {
+  with_tool(() => {
+    write_inputs(whole_listing, "ab  bin/a\nbb  lib/b\ncc  lib/c\n")
+    expect run_command(dry_run) == CommandResult {}
+    unmarked = saved_messages()
+    expect unmarked.map(message => header(message, "To")) == ["ann@x.org"]
+
+    ending = each("# end\n", "# end\r\n\r\n", "# end\n \t\n", "# end\n# end\n")
+    write_inputs(whole_listing + ending, "ab  bin/a\nbb  lib/b\ncc  lib/c\n# end\n")
+    option = each("", " --require-end")
+    since = checkpoint()
+    expect run_command(dry_run + option) == CommandResult {} and saved_messages() == unmarked
+    expect run_command(real_run + option) == CommandResult {} and received(since) == unmarked
+  })
+}
+
+test "without --require-end, a file that's cut between lines passes for a whole one"
+    with scenarios {
+  with_tool(() => {
+    write_inputs("{whole_listing}# end\n", "aa  bin/a\n")
+    expect run_command(dry_run) == CommandResult {}
+    expect saved_messages().map(message => (header(message, "To"), header(message, "Subject")))
+      == [("bob@x.org", "Your outputs drifted on 2027-01-07: 2 vanished")]
+  })
+}
