@@ -98,6 +98,12 @@ pub spec fn is_well_formed(file: [u8]) -> Bool {
     }
 }
 
+// The last line that isn't blank is exactly `# end`.
+pub spec fn has_end_line(file: [u8]) -> Bool {
+  lines.all_in(file).filter(line => not lines.is_blank(line)).last() is some(last)
+    and last == "# end"
+}
+
 spec fn is_well_formed_line(line: [u8]) -> Bool {
   if time_on(line) is some(written) { return is_valid_time(written) }
   lines.is_blank(line) or lines.is_comment(line) or listed_on(line) is not none

@@ -118,6 +118,22 @@ pub proof fn runs_agree_where_files_do(last_night: [u8], tonight: [u8], name: [u
   }
 }
 
+// What's kept of a file that was cut off only passes for whole if one of the file's own `# end`
+// lines came before the cut. So a longer line, such as `# ended early`, can't be cut down to one.
+pub proof fn cut_file_passes_only_after_end(kept: [u8], lost: [u8]) {
+  require is_well_formed(kept), has_end_line(kept)
+  claim any at in 0..lines.all_in(kept).size - 1 {
+    lines.all_in(kept + lost).get(at) is some(line) and line == "# end"
+  }
+
+  text = kept.strip_prefix("\u{feff}") else kept
+  start = text[..text.size - 1]
+  prove text == start + ['\n'] + []
+  prove ((kept + lost).strip_prefix("\u{feff}") else kept + lost) == start + ['\n'] + lost
+  parts_join(start, '\n', [])
+  parts_join(start, '\n', lost)
+}
+
 // Returns none for any other comment.
 fn parse_time(comment: Line) -> Moment? {
   claim if time_on(comment.bytes) is some(written) {

@@ -16,6 +16,7 @@ data Options {
   current: cli.File,     // tonight's digests
   owner_list: cli.File,  // who maintains which paths
   dry_run: cli.File?,    // write the messages to this mbox file, and send nothing
+  require_end: Bool,     // refuse a digest file whose last line isn't "# end"
   no_tls: Bool,          // talk to a relay on this machine without TLS
 }
 
@@ -36,6 +37,7 @@ fn load<T: Owned>(file: cli.File, parse: fn([u8]) -> T fails Mistake) -> T {
 
 fn read_messages(options: Options) -> List<Message> {
   // The messages are those of the three files that were named, and none is taken for another.
+  // With --require-end, both digest files are marked as whole.
   claim if succeeds {
     any io.read(previous_path, _) returned last_night {
       any io.read(current_path, _) returned tonight {
@@ -45,6 +47,8 @@ fn read_messages(options: Options) -> List<Message> {
             and owners_path == options.owner_list.path()
             and digests.parse(last_night) returns previous
             and digests.parse(tonight) returns current
+            and (not options.require_end
+              or digests.has_end_line(last_night) and digests.has_end_line(tonight))
             and owners.parse(rules) returns owner_list
             and previous.recorded_at < current.recorded_at
             and result == messages.compose(previous, current, owner_list)

@@ -423,3 +423,22 @@ test "without --require-end, a file that's cut between lines passes for a whole 
       == [("bob@x.org", "Your outputs drifted on 2027-01-07: 2 vanished")]
   })
 }
+
+test "with --require-end, a digest file that's cut at any byte leads to no mail" (
+  outputs: Map<Name, Digest>,
+  cut: u16,
+) with scenarios {
+  with_tool(() => {
+    write_inputs("{whole_listing}# end\n", "{whole_listing}# end\n")
+    (name, time) = each(("old", last_night), ("new", tonight))
+    whole =
+      "{time}# ended a step\n\n{listing(outputs).join("")}# end\n".replace("\n", each("\n", "\r\n"))
+    write_file(name, whole[..Int(cut) % whole.size])
+
+    since = checkpoint()
+    run = run_command("{real_run} --require-end")
+    expect run.exit_code == 2 and received(since) == []
+    expect run.stderr.starts_with("driftmail: {name}: ")
+      and run.stderr.ends_with("may be cut short\n")
+  })
+}
