@@ -4,7 +4,6 @@
 - **Does a maintainer with no drift get a mail?** The spec says "mails each maintainer one report", and also that the mail is about what drifted. For now they get none, so a quiet night sends nothing.
 - **Who gets the report of unowned paths?** The owner list names an address. If that is also a maintainer's, it gets two mails: its own report, and the unowned one.
 - **Should a rerun skip the mail that already went out?** For now the tool keeps no state and sends it all again, with the same identifiers. Many mailboxes hide such a copy, but not all.
-- **Should a digest file have to prove that it's whole?** For now it needn't, so a job that crashes between two lines has the rest of its outputs mailed as vanished, with exit code 0. A required last line, such as `# end`, would catch that, but each job would have to write it.
 - **Should the owner list have to end with a line ending?** For now it needn't, since people edit it by hand. So a list that's cut short at `ann@example.co` sends Ann's report to that domain.
 - **Should a rule that covers no output be reported?** For now it isn't, since its folder may not be built yet. So with a slip such as `bin:`, `bin//` or `/bin` for `bin`, those outputs go to a shorter rule's maintainer or the unowned report, with no warning.
 
@@ -17,10 +16,11 @@
 6. A dry run sends nothing, and writes the messages that a real run would send.
 7. A run never ends in success unless the relay accepted every report.
 8. No run sends a report again that the relay accepted or may have accepted.
+9. With `--require-end`, a digest file that's cut off anywhere before its only `# end` line never leads to mail.
 
 ## Other rules
 - Last night's time has to be earlier than tonight's, so swapped files, or one file given twice, are refused. So is a time before 1970. Mail shows times in UTC.
-- A digest file whose last line has no line ending is refused as cut short. One that was cut between lines can't be told from a whole one, and its missing outputs are reported as vanished.
+- A digest file whose last line has no line ending is refused as cut short. That goes for `# end` too, which LF or CR LF has to end.
 - A CR at the end of a line is part of its line ending. So a name that ends with a CR is only told from the name without it if it's escaped, as a recent `sha256sum` does.
 - A digest is hex of any length, in either case. After a switch of hash, every output counts as changed.
 - A path may be listed twice only with the same digest, and a rule only with the same maintainer.

@@ -7,7 +7,9 @@ Build it with `stet release -o out/driftmail`, and keep the files in out/ togeth
 ## Try it
 
     mkdir -p demo/build/bin && cd demo
-    record() { echo "# time: $1"; (cd build && find . -type f -exec sha256sum {} +); }
+    record() {
+      echo "# time: $1" && (cd build && find . -type f -exec sha256sum {} +) && echo "# end"
+    }
 
     echo one > build/bin/tool
     record 2027-01-06T02:00:00Z > last-night
@@ -21,10 +23,12 @@ Build it with `stet release -o out/driftmail`, and keep the files in out/ togeth
     "my docs" bob@example.org
     END
 
-    ../out/driftmail last-night tonight owners --dry-run mail.mbox
+    ../out/driftmail last-night tonight owners --require-end --dry-run mail.mbox
     cat mail.mbox
 
-**A digest file** is what `sha256sum` or one of its siblings prints, with one `# time:` line that gives the run's time in RFC 3339. That's the date of the mail, so have a rerun keep it. On the first night, use a file with just an earlier time as last night's.
+**A digest file** is what `sha256sum` or one of its siblings prints, with one `# time:` line that gives the run's time in RFC 3339. That's the date of the mail, so have a rerun keep it. On the first night, use a file with just an earlier time and `# end` as last night's.
+
+**With `--require-end`,** the last line that isn't blank must be exactly `# end` in both digest files, or the run exits with 2. So have your job write that line only if recording succeeded. Without the option, `# end` is an ordinary comment, and a file that was cut between two lines can't be told from a whole one. Its missing outputs are then mailed as vanished, or as new if it's last night's, with exit code 0.
 
 **The owner list** names the sender, the address for the report of unowned paths, and a maintainer for each file or folder. The longest rule that covers a path wins. There are no wildcards, and a path with spaces goes in quotes. In both files, a line that starts with `#` is a comment.
 
@@ -32,7 +36,7 @@ Build it with `stet release -o out/driftmail`, and keep the files in out/ togeth
 Leave out `--dry-run`, and name your relay:
 
     SMTP=mail.example.org:587 SMTP_LOGIN=user:password@mail.example.org \
-      ../out/driftmail last-night tonight owners
+      ../out/driftmail last-night tonight owners --require-end
 
 TLS is required, and `SMTP_LOGIN` is optional. `SSL_CERT_FILE` can name your own root certificates. For a relay on this machine that has no TLS, pass `--no-tls`.
 
@@ -50,6 +54,7 @@ These are proved for every input, of a run that doesn't crash or run out of memo
 **Reading a digest file.** src/digest_format.stet has the format that these are about.
 - A file is accepted if it's well formed, and refused otherwise. The run's time is the one in the file.
 - No line is lost, and no output is made up. A file that was cut short between two lines is still well formed.
+- With `--require-end`, there's only mail if both files end with `# end`. A file that's cut off anywhere before its only `# end` line is refused.
 - Two names are never read as one, unless they differ only by a leading `./` and any slashes after it. (An unescaped CR at the end of a line is its line ending, and no part of a name.) Two runs agree about a name just if their files do.
 - No path or digest has a line break.
 
@@ -81,6 +86,7 @@ The compiler also checks that composing the messages can't see the clock, random
 
 **Only tested:**
 - That the digest format is what `sha256sum` really prints, and that a name's other unsafe characters are escaped.
+- That `--require-end` changes nothing for files that have their `# end`.
 - The rest of reading the owner list, including that no rule is lost.
 - The subject and the introduction, and that an identifier has the run's date and the report's fingerprint.
 - That a message has each header just once, and that its body decodes to the report.

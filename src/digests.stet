@@ -118,6 +118,16 @@ pub proof fn runs_agree_where_files_do(last_night: [u8], tonight: [u8], name: [u
   }
 }
 
+// A file that was cut between two lines is well formed. Only a last line that marks it as whole can
+// show that it wasn't.
+pub fn check_end(file: [u8]) {
+  claim succeeds == has_end_line(file)
+
+  if not (lines.split(file).last() is some(last) and last.bytes == "# end") {
+    fail Mistake { reason: "the last line isn't # end, so the file may be cut short" }
+  }
+}
+
 // What's kept of a file that was cut off only passes for whole if one of the file's own `# end`
 // lines came before the cut. So a longer line, such as `# ended early`, can't be cut down to one.
 pub proof fn cut_file_passes_only_after_end(kept: [u8], lost: [u8]) {

@@ -35,6 +35,13 @@ fn load<T: Owned>(file: cli.File, parse: fn([u8]) -> T fails Mistake) -> T {
   }
 }
 
+fn load_run(file: cli.File, require_end: Bool) -> digests.Run {
+  load(file, contents => {
+    if require_end { digests.check_end(contents) }
+    digests.parse(contents)
+  })
+}
+
 fn read_messages(options: Options) -> List<Message> {
   // The messages are those of the three files that were named, and none is taken for another.
   // With --require-end, both digest files are marked as whole.
@@ -57,8 +64,8 @@ fn read_messages(options: Options) -> List<Message> {
     }
   }
 
-  previous = load(options.previous, digests.parse)
-  current = load(options.current, digests.parse)
+  previous = load_run(options.previous, options.require_end)
+  current = load_run(options.current, options.require_end)
   owner_list = load(options.owner_list, owners.parse)
 
   // Swapped files would report every change backward, and the same file twice would hide them all.
