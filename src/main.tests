@@ -442,3 +442,30 @@ test "with --require-end, a digest file that's cut at any byte leads to no mail"
       and run.stderr.ends_with("may be cut short\n")
   })
 }
+
+fn warning(line_number: Int, list: Str = "owners") -> Text {
+  "driftmail: {list}:{line_number}: warning: the rule covers no output\n"
+}
+
+test "a dry run warns of a slip in a rule, and writes what a real run sends" with scenarios {
+  with_tool(() => {
+    write_inputs(whole_listing, "ab  bin/a\nbb  lib/b\ncc  lib/c\n")
+    write_file("owners", "{addresses}{each("/bin", "bin//", "bin:")} ann@x.org\nlib bob@x.org\n")
+    expect run_command(dry_run) == CommandResult { stderr: warning(3) }
+    expect saved_messages().map(message => header(message, "To")) == ["release@x.org"]
+
+    since = checkpoint()
+    expect run_command(real_run) == CommandResult {}
+    expect received(since) == saved_messages()
+  })
+}
+
+test "a warning has the list's name as it was typed, and counts every line" with scenarios {
+  with_tool(() => {
+    write_inputs(whole_listing, whole_listing)
+    write_file("owners", "{addresses}\n# rules\nlib bob@x.org\nbi ann@x.org")
+    list = each("owners", "./owners")
+    expect run_command("old new {list} --dry-run out") == CommandResult { stderr: warning(6, list) }
+    expect read_file("out") == ""
+  })
+}
