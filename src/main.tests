@@ -310,6 +310,22 @@ fn model(
   listed
 }
 
+fn warning(line_number: Int, list: Str = "owners") -> Text {
+  "driftmail: {list}:{line_number}: warning: the rule covers no output\n"
+}
+
+// What a dry run should print, if these rules are on the owner list's lines from `first_line` on.
+fn model_warnings(outputs: [Name], rules: [Name], first_line: Int) -> Text {
+  var warnings = ""
+  for at, rule in rules {
+    if not outputs.any(name => "{name.path}/".starts_with("{rule.path}/")) {
+      warnings.add(warning(first_line + at))
+    }
+  }
+
+  warnings
+}
+
 // What the subject should count, going by the body's headings, such as `New (2):`.
 fn counts_in(message: Str) -> Text {
   message.lines()
@@ -330,7 +346,9 @@ test "the mail matches a simple model, in whatever order the lines come" (
     write_file("old", last_night + listing(before).join(""))
     write_file("new", tonight + listing(after).join(""))
     write_file("owners", addresses + rule_lines.join(""))
-    expect run_command(dry_run) == CommandResult {}
+    outputs = before.keys() + after.keys()
+    expect run_command(dry_run)
+      == CommandResult { stderr: model_warnings(outputs, rules.keys(), 3) }
 
     saved = saved_messages()
     listed = Map.of(
@@ -358,7 +376,8 @@ test "the mail matches a simple model, in whatever order the lines come" (
     write_file("old", listing(before).reversed().join("") + last_night)
     write_file("new", listing(after).reversed().join("") + tonight)
     write_file("owners", rule_lines.reversed().join("") + addresses)
-    expect run_command("old new owners --dry-run again") == CommandResult {}
+    expect run_command("old new owners --dry-run again")
+      == CommandResult { stderr: model_warnings(outputs, rules.keys().reversed(), 1) }
     expect read_file("again") == read_file("out")
   })
 }
@@ -443,10 +462,6 @@ test "with --require-end, a digest file that's cut at any byte leads to no mail"
   })
 }
 
-fn warning(line_number: Int, list: Str = "owners") -> Text {
-  "driftmail: {list}:{line_number}: warning: the rule covers no output\n"
-}
-
 test "a dry run warns of a slip in a rule, and writes what a real run sends" with scenarios {
   with_tool(() => {
     write_inputs(whole_listing, "ab  bin/a\nbb  lib/b\ncc  lib/c\n")
@@ -467,5 +482,22 @@ test "a warning has the list's name as it was typed, and counts every line" with
     list = each("owners", "./owners")
     expect run_command("old new {list} --dry-run out") == CommandResult { stderr: warning(6, list) }
     expect read_file("out") == ""
+  })
+}
+
+test "each line of a rule that covers nothing has its own warning, even if it's repeated" (
+  before: Map<Name, Digest>,
+  after: Map<Name, Digest>,
+  rules: List<Name>,
+) with scenarios {
+  with_tool(() => {
+    write_inputs(listing(before).join(""), listing(after).join(""))
+    (start, end) = each(("", ""), (`"./`, `/"`))
+    write_file(
+      "owners",
+      addresses + rules.map(name => "{start}{name.path}{end} ann@x.org\n").join(""),
+    )
+    stderr = model_warnings(before.keys() + after.keys(), rules, 3)
+    expect run_command(dry_run) == CommandResult { stderr }
   })
 }
