@@ -5,7 +5,6 @@
 - **Who gets the report of unowned paths?** The owner list names an address. If that is also a maintainer's, it gets two mails: its own report, and the unowned one.
 - **Should a rerun skip the mail that already went out?** For now the tool keeps no state and sends it all again, with the same identifiers. Many mailboxes hide such a copy, but not all.
 - **Should the owner list have to end with a line ending?** For now it needn't, since people edit it by hand. So a list that's cut short at `ann@example.co` sends Ann's report to that domain.
-- **Should a rule that covers no output be reported?** For now it isn't, since its folder may not be built yet. So with a slip such as `bin:`, `bin//` or `/bin` for `bin`, those outputs go to a shorter rule's maintainer or the unowned report, with no warning.
 
 ## Rules that must always hold
 1. The same two digest files and owner list always yield byte-identical messages.
@@ -37,5 +36,6 @@
 - Each failed report is named once on standard error, as soon as it has failed. Those that are given up are named as not tried.
 - Reports share a connection. One that's refused on a connection that an earlier report has used gets one more try, with the same bytes, on a new one, and only that answer counts. A refused login is never tried again.
 - If the relay closes a connection between two reports, the mail library opens another without saying so. A report that's refused on that one may get the extra try too.
-- A run that succeeds prints nothing. A real run checks its settings even if it has no mail to send.
+- A rule that's written on two lines, and covers no output, gets a warning for each.
+- A run that succeeds prints nothing but a dry run's warnings. A real run checks its settings even if it has no mail to send.
 - A dry run replaces the mbox file whole, with an empty one if nothing drifted, and refuses to replace an input. The file has LF line endings, where SMTP has CR LF, and quotes a line that starts with `From ` as mboxrd does.

@@ -32,6 +32,12 @@ Build it with `stet release -o out/driftmail`, and keep the files in out/ togeth
 
 **The owner list** names the sender, the address for the report of unowned paths, and a maintainer for each file or folder. The longest rule that covers a path wins. There are no wildcards, and a path with spaces goes in quotes. In both files, a line that starts with `#` is a comment.
 
+**A dry run warns** of each rule that covers no output in either digest file, as with `/bin` or `bin:` for `bin`. An unchanged output counts, and so does one that a longer rule wins. Above, nothing is in "my docs", so it prints this on standard error:
+
+    driftmail: owners:4: warning: the rule covers no output
+
+Warnings change neither the mbox file nor the exit code. A real run prints none, since a folder may not be built yet.
+
 ## Send it
 Leave out `--dry-run`, and name your relay:
 
@@ -60,6 +66,7 @@ These are proved for every input, of a run that doesn't crash or run out of memo
 
 **The reports,** for any owner list once it's been read.
 - Each rule's path is spelled as a report would spell it. That it's the path on the rule's line is only tested.
+- The rules that are found to cover nothing are just those that cover no output in either run, in the list's order. Their line numbers, and that a dry run alone prints them, are only tested.
 - An output whose digest is unchanged is in no report.
 - Each changed, vanished or new output is in exactly one report, once, with the right digests. That's the report of the maintainer with the longest rule for it, or the unowned report if there's no such rule.
 - No maintainer has two reports, even if the list writes their address in different cases, and no report is empty. The unowned report is a separate one, even if it goes to a maintainer's address.

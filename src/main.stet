@@ -75,6 +75,13 @@ fn read_messages(options: Options) -> List<Message> {
     )
   }
 
+  // A real run doesn't warn, since a rule's folder may not be built yet.
+  if options.dry_run is not none {
+    for rule in owner_list.unused_rules(previous, current) {
+      complain("{options.owner_list.text()}:{rule.number}: warning: the rule covers no output")
+    }
+  }
+
   messages.compose(previous, current, owner_list)
 }
 

@@ -165,7 +165,7 @@ test "a folded path can't start a message or end one" with scenarios {
     paths = List.filled_by(80, padding => "11  é{"x".repeat(padding)}{special}\n")
     write_file("old", last_night)
     write_file("new", tonight + paths.join(""))
-    expect run_command(dry_run) == CommandResult {}
+    expect run_command(dry_run) == CommandResult { stderr: warning(3) + warning(4) + warning(5) }
 
     since = checkpoint()
     expect run_command(real_run) == CommandResult {}

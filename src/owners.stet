@@ -1,6 +1,6 @@
 // Reads the owner list, and finds who owns a path.
 import smtp
-import ./digests
+import ./digests { Run }
 import ./lines { Line, Mistake }
 
 pub type Email = Text where smtp.Address.parse(it) is not none
@@ -15,9 +15,12 @@ pub type Owner = maintainer(Email) | nobody
 
 pub data OwnerList {
   sender: Email,
-  unowned_to: Email,        // who gets the report of unowned paths
-  rules: Map<Text, Email>,  // each file or folder, without a final slash, and its maintainer
+  unowned_to: Email,           // who gets the report of unowned paths
+  rules: Map<Text, Email>,     // each file or folder, without a final slash, and its maintainer
+  rule_lines: List<RuleLine>,  // in the list's order, and with any repeats
 }
+
+pub data RuleLine { number: Int, path: Text }
 
 // A rule covers the path that it names, and everything below that.
 spec fn covers(rule: Str, path: Str) -> Bool {
@@ -47,6 +50,58 @@ pub fn OwnerList.owner_of(self, path: Str) -> Owner {
   :nobody
 }
 
+spec fn covers_an_output(rule: Str, run: Run) -> Bool {
+  any path, _ in run.digests { covers(rule, path) }
+}
+
+// Returns the rules that cover no output in either run, whether it drifted or not. One that loses
+// all of its outputs to longer rules still covers them.
+pub fn OwnerList.unused_rules(self, previous: Run, current: Run) -> List<RuleLine> {
+  claim result == @rule_lines.filter(
+    rule => not covers_an_output(rule.path, previous) and not covers_an_output(rule.path, current)
+  )
+
+  var unused = Set.of(@rule_lines.map(rule => rule.path))
+  remove_used(edit unused, previous)
+  remove_used(edit unused, current)
+  prove every rule in @rule_lines {
+    unused.has(rule.path)
+      == (not covers_an_output(rule.path, previous) and not covers_an_output(rule.path, current))
+  }
+
+  @rule_lines.filter(rule => unused.has(rule.path))
+}
+
+fn remove_used(edit rules: Set<Text>, run: Run) {
+  claim every rule: Text {
+    rules.has(rule) == ((old rules).has(rule) and not covers_an_output(rule, run))
+  }
+
+  for path, _ in run.digests {
+    invariant every rule: Text {
+      rules.has(rule)
+        == ((old rules).has(rule)
+          and every done, _ in run.digests { _rest.has(done) or not covers(rule, done) })
+    }
+
+    remove_covering(edit rules, path)
+  }
+}
+
+fn remove_covering(edit rules: Set<Text>, path: Str) {
+  claim every rule: Text {
+    rules.has(rule) == ((old rules).has(rule) and not covers(rule, path))
+  }
+
+  for end in 0..path.size + 1 {
+    invariant every rule: Text {
+      rules.has(rule) == ((old rules).has(rule) and not (covers(rule, path) and rule.size < end))
+    }
+
+    if end == path.size or path[end] == '/' { _ = rules.swap_remove(path[..end]) }
+  }
+}
+
 pub fn OwnerList.recipient_for(self, owner: Owner) -> Email {
   match owner {
     :maintainer(email) => email
@@ -68,6 +123,7 @@ pub fn parse(file: [u8]) -> OwnerList {
   }
 
   var sender: Email? = none, unowned_to: Email? = none, rules = Map<Text, Email>()
+  var rule_lines = List<RuleLine>()
 
   // A maintainer whose address is written in different cases still gets just one mail.
   var first_spellings = Map<Text, Email>()
@@ -91,6 +147,7 @@ pub fn parse(file: [u8]) -> OwnerList {
       }
 
       rules[path] = maintainer
+      rule_lines.push(RuleLine { number: line.number, path })
     }
   }
 
@@ -99,6 +156,7 @@ pub fn parse(file: [u8]) -> OwnerList {
     unowned_to: unowned_to
       else fail missing("the address for unowned paths", "unowned: release@example.org"),
     rules,
+    rule_lines,
   }
 }
 
