@@ -1,16 +1,13 @@
 # Notes
 
 ## Open questions
-- **Does a maintainer with no drift get a mail?** The spec says "mails each maintainer one report", and also that the mail is about what drifted. For now they get none, so a quiet night sends nothing.
-- **Who gets the report of unowned paths?** The owner list names an address. If that is also a maintainer's, it gets two mails: its own report, and the unowned one.
-- **Should a rerun skip the mail that already went out?** For now the tool keeps no state and sends it all again, with the same identifiers. Many mailboxes hide such a copy, but not all.
-- **Should the owner list have to end with a line ending?** For now it needn't, since people edit it by hand. So a list that's cut short at `ann@example.co` sends Ann's report to that domain.
+- **Should a relay that goes silent before it's ready for mail get three tries too?** For now a new connection that fails at the greeting, at TLS or at the login ends the run at once, as a relay that's down does.
 
 ## Rules that must always hold
 1. The same two digest files and owner list always yield byte-identical messages.
 2. An output whose digest is unchanged never appears in a report.
 3. Each changed, vanished or new output appears in exactly one report: its maintainer's, or the report of unowned paths.
-4. A maintainer gets one report from a run, however many of their outputs drifted.
+4. A maintainer gets one report of their own from a run, however many of their outputs drifted.
 5. No two messages from one run share an identifier.
 6. A dry run sends nothing, and writes the messages that a real run would send.
 7. A run never ends in success unless the relay accepted every report.
@@ -18,9 +15,13 @@
 9. With `--require-end`, a digest file that's cut off anywhere before its only `# end` line never leads to mail.
 
 ## Other rules
+- A maintainer with no drift gets no mail, so a quiet night sends nothing.
+- A maintainer who is also the `unowned:` address gets two mails: their own report, and the unowned one.
+- The tool keeps no state, so a rerun sends everything again, with the same identifiers.
+- The owner list needs no final line ending.
 - Last night's time has to be earlier than tonight's, so swapped files, or one file given twice, are refused. So is a time before 1970. Mail shows times in UTC.
 - A digest file whose last line has no line ending is refused as cut short. That goes for `# end` too, which LF or CR LF has to end.
-- A CR at the end of a line is part of its line ending. So a name that ends with a CR is only told from the name without it if it's escaped, as a recent `sha256sum` does.
+- An unescaped CR at the end of a line is part of its line ending, and no part of a name. So a name that ends with a CR is only told from the name without it if it's escaped, as a recent `sha256sum` does.
 - A digest is hex of any length, in either case. After a switch of hash, every output counts as changed.
 - A path may be listed twice only with the same digest, and a rule only with the same maintainer.
 - Paths are compared as they're spelled, apart from a leading `./`, with any more slashes after it, and a rule's final `/`. So `.//bin` is `bin`, and `/bin` isn't.
@@ -31,7 +32,7 @@
 - Each section of a report is sorted by path, and messages are in order of their first path.
 - An identifier is the maintainer's address in hex (or `unowned`), the run's date and a fingerprint of the report, at the sender's domain. So if a rerun's report says something else, it has a new identifier and isn't hidden as a copy.
 - A report is never split or shortened, even if it's too large for the relay.
-- A refused message doesn't stop the others. If the relay itself is down or refuses the login, the rest aren't tried. It counts as down if a new connection fails before it's ready for mail, even by silence.
+- A refused message doesn't stop the others. If the relay itself is down or refuses the login, the rest aren't tried.
 - A run also gives up once three reports in a row have ended without an answer, whether the relay went silent or hung up. An acceptance or a refusal starts the count again, and a reply that makes no sense counts as none. Each wait for an answer is up to 5 minutes, or 10 for a report's last.
 - Each failed report is named once on standard error, as soon as it has failed. Those that are given up are named as not tried.
 - Reports share a connection. One that's refused on a connection that an earlier report has used gets one more try, with the same bytes, on a new one, and only that answer counts. A refused login is never tried again.
