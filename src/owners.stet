@@ -77,15 +77,7 @@ fn remove_used(edit rules: Set<Text>, run: Run) {
     rules.has(rule) == ((old rules).has(rule) and not covers_an_output(rule, run))
   }
 
-  for path, _ in run.digests {
-    invariant every rule: Text {
-      rules.has(rule)
-        == ((old rules).has(rule)
-          and every done, _ in run.digests { _rest.has(done) or not covers(rule, done) })
-    }
-
-    remove_covering(edit rules, path)
-  }
+  for path, _ in run.digests { remove_covering(edit rules, path) }
 }
 
 fn remove_covering(edit rules: Set<Text>, path: Str) {
