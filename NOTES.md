@@ -36,7 +36,7 @@
 - A run also gives up once three reports in a row have ended without an answer, whether the relay went silent or hung up. An acceptance or a refusal starts the count again, and a reply that makes no sense counts as none. Each wait for an answer is up to 5 minutes, or 10 for a report's last.
 - Each failed report is named once on standard error, as soon as it has failed. Those that are given up are named as not tried.
 - Reports share a connection. One that's refused on a connection that an earlier report has used gets one more try, with the same bytes, on a new one, and only that answer counts. A refused login is never tried again.
-- If the relay closes a connection between two reports, the mail library opens another without saying so. A report that's refused on that one may get the extra try too.
+- If a connection is lost between two reports, the mail library opens another without saying so. A report that's refused on that one may get the extra try too.
 - A rule that's written on two lines, and covers no output, gets a warning for each.
 - A run that succeeds prints nothing but a dry run's warnings. A real run checks its settings even if it has no mail to send.
 - A dry run replaces the mbox file whole, with an empty one if nothing drifted, and refuses to replace an input. The file has LF line endings, where SMTP has CR LF, and quotes a line that starts with `From ` as mboxrd does.

@@ -58,15 +58,15 @@ The reports share a connection. Since a relay may limit the messages on one, a r
 These are proved for every input, of a run that doesn't crash or run out of memory. The proofs take Stet's libraries at their word.
 
 **Reading a digest file.** src/digest_format.stet has the format that these are about.
-- A file is accepted if it's well formed, and refused otherwise. The run's time is the one in the file.
+- Apart from `--require-end`, a file is accepted if it's well formed, and refused otherwise. The run's time is the one in the file.
 - No line is lost, and no output is made up. A file that was cut short between two lines is still well formed.
-- With `--require-end`, there's only mail if both files end with `# end`. A file that's cut off anywhere before its only `# end` line is refused.
+- With `--require-end`, mail is only sent if both files end with `# end`. A file that's cut off anywhere before its only `# end` line is refused.
 - Two names are never read as one, unless they differ only by a leading `./` and any slashes after it. (An unescaped CR at the end of a line is its line ending, and no part of a name.) Two runs agree about a name just if their files do.
 - No path or digest has a line break.
 
 **The reports,** for any owner list once it's been read.
 - Each rule's path is spelled as a report would spell it. That it's the path on the rule's line is only tested.
-- The rules that are found to cover nothing are just those that cover no output in either run, in the list's order. Their line numbers, and that a dry run alone prints them, are only tested.
+- The rules that are found to cover nothing are just those that cover no output in either run, in the list's order. That each rule's line is looked at, its number, and that a dry run alone prints the warnings are only tested.
 - An output whose digest is unchanged is in no report.
 - Each changed, vanished or new output is in exactly one report, once, with the right digests. That's the report of the maintainer with the longest rule for it, or the unowned report if there's no such rule.
 - No maintainer has two reports, even if the list writes their address in different cases, and no report is empty. The unowned report is a separate one, even if it goes to a maintainer's address.

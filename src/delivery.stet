@@ -20,7 +20,7 @@ pub fn mbox_entry(message: Message) -> List<u8> {
 // Why the relay didn't confirm a message.
 data Setback {
   description: Text,
-  refusal: Refusal?,      // none if the relay gave no clear answer, so that it may have the message
+  refusal: Refusal?,      // none if the relay gave no clear answer
   is_relays_fault: Bool,  // the next message would fare no better
 }
 

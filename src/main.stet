@@ -149,6 +149,11 @@ spec fn is_delivered(options: Options) -> Bool {
 fn run(options: Options) {
   claim if succeeds { is_delivered(options) }
 
+  // Even a run that fails sends only what came of inputs that passed their checks.
+  claim before delivery.send_all(_, sent, _) {
+    any read_messages(given) returned batch { given == options and sent == batch }
+  }
+
   // A dry run sends nothing.
   claim if options.dry_run is not none { send never called }
   claim never uses network except [send]
