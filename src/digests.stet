@@ -142,6 +142,12 @@ pub proof fn cut_file_passes_only_after_end(kept: [u8], lost: [u8]) {
   prove ((kept + lost).strip_prefix("\u{feff}") else kept + lost) == start + ['\n'] + lost
   parts_join(start, '\n', [])
   parts_join(start, '\n', lost)
+
+  // The lines before the cut are the same in both, and the mark is one of them.
+  whole_lines = start.parts('\n').map(line => line.strip_suffix("\r") else line)
+  prove lines.all_in(kept) == whole_lines + [""]
+  prove lines.all_in(kept + lost)[..whole_lines.size] == whole_lines
+  prove any line in whole_lines { line == "# end" }
 }
 
 // Returns none for any other comment.
