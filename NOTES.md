@@ -1,7 +1,7 @@
 # Notes
 
 ## Open questions
-- **Should a relay that goes silent before it's ready for mail get three tries too?** For now a new connection that fails at the greeting, at TLS or at the login ends the run at once, as a relay that's down does.
+- **Should the second line of a pattern that's repeated for the same maintainer get a warning?** For now it does, since the earlier line beats it, so it wins no output.
 
 ## Rules that must always hold
 1. The same two digest files and owner list always yield byte-identical messages.
@@ -13,6 +13,11 @@
 7. A run never ends in success unless the relay accepted every report.
 8. No run sends a report again that the relay accepted or may have accepted.
 9. With `--require-end`, a digest file that's cut off anywhere before its only `# end` line never leads to mail.
+10. For every output that drifted, `--who` names the address of the one report that lists it.
+11. An output's owner depends only on its path and the owner list.
+12. A list with no `match:` line gives the same messages and warnings as it did before there were patterns, byte for byte.
+13. No pattern makes a run hang, however many stars it has.
+14. `--who` sends nothing and writes no file.
 
 ## Other rules
 - A maintainer with no drift gets no mail, so a quiet night sends nothing.
@@ -23,20 +28,25 @@
 - A digest file whose last line has no line ending is refused as cut short. That goes for `# end` too, which LF or CR LF has to end.
 - An unescaped CR at the end of a line is part of its line ending, and no part of a name. So a name that ends with a CR is only told from the name without it if it's escaped, as a recent `sha256sum` does.
 - A digest is hex of any length, in either case. After a switch of hash, every output counts as changed.
-- A path may be listed twice only with the same digest, and a rule only with the same maintainer.
+- A path may be listed twice only with the same digest, and a rule or a pattern only with the same maintainer. Patterns are compared as rules are, so `a/**/b` and `a/**/**/b` are two patterns.
 - Paths are compared as they're spelled, apart from a leading `./`, with any more slashes after it, and a rule's final `/`. So `.//bin` is `bin`, and `/bin` isn't.
 - A report shows a backslash in a path as `\\`, and each byte of a control character or of invalid UTF-8 as `\xNN`. The owner list spells such a path in the same way, and a rule that's spelled otherwise is refused.
 - A rule's quotes go around its whole path. A quote in the name itself is written twice, as in `"the ""old"" docs"`, and any other quote is refused.
 - A rule can't cover everything (`.` or `/`). The `unowned:` address does that job.
-- Addresses are ASCII, with no display name. Those that differ only in case are one maintainer, whose mail goes to the first spelling among the rules.
+- `match:` only starts a pattern if a space or a tab follows it. So `match:x` and `"match:"` are plain rules.
+- A pattern is refused if it's missing, has no star or only stars and slashes, or has `**` as its last name or joined to other characters.
+- Every slash divides two names, even if one is empty. So `/bin` has two names, and `*/bin` covers it.
+- A pattern is matched against a path as a report shows it, and each `\\` or `\xNN` there is one character. So `*9` doesn't cover `a\x09`, and `\xc3*` doesn't cover `é`.
+- Addresses are ASCII, with no display name. Those that differ only in case are one maintainer, whose mail goes to the first spelling among the rules and patterns.
 - Each section of a report is sorted by path, and messages are in order of their first path.
 - An identifier is the maintainer's address in hex (or `unowned`), the run's date and a fingerprint of the report, at the sender's domain. So if a rerun's report says something else, it has a new identifier and isn't hidden as a copy.
 - A report is never split or shortened, even if it's too large for the relay.
-- A refused message doesn't stop the others. If the relay itself is down or refuses the login, the rest aren't tried.
+- A refused message doesn't stop the others. If a new connection can't be made, or fails at the greeting, at TLS or at the login, the run ends at once and the rest aren't tried.
 - A run also gives up once three reports in a row have ended without an answer, whether the relay went silent or hung up. An acceptance or a refusal starts the count again, and a reply that makes no sense counts as none. Each wait for an answer is up to 5 minutes, or 10 for a report's last.
 - Each failed report is named once on standard error, as soon as it has failed. Those that are given up are named as not tried.
 - Reports share a connection. One that's refused on a connection that an earlier report has used gets one more try, with the same bytes, on a new one, and only that answer counts. A refused login is never tried again.
 - If a connection is lost between two reports, the mail library opens another without saying so. A report that's refused on that one may get the extra try too.
-- A rule that's written on two lines, and covers no output, gets a warning for each.
-- A run that succeeds prints nothing but a dry run's warnings. A real run checks its settings even if it has no mail to send.
+- A rule or a pattern that's written on two lines, and covers no output, gets a warning for each.
+- A run that succeeds prints nothing but the lines of `--who`, and its warnings or a dry run's. A real run checks its settings even if it has no mail to send.
+- `--who` exits with 1 if its reader goes away before its lines are written, as `head` may.
 - A dry run replaces the mbox file whole, with an empty one if nothing drifted, and refuses to replace an input. The file has LF line endings, where SMTP has CR LF, and quotes a line that starts with `From ` as mboxrd does.
