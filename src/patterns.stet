@@ -1,0 +1,102 @@
+// Reads a pattern of the owner list, and finds how deep it reaches into a path.
+import glob
+import ./lines { Line }
+
+// The names of a pattern that have no ** between them.
+type Stretch = List<Text>
+
+pub type Pattern {
+  head: Stretch,         // what comes before the first **, which may be nothing
+  tails: List<Stretch>,  // what follows each **
+}
+
+// `written` has to be spelled as a report spells a path.
+pub fn parse(line: Line, written: Str) -> Pattern {
+  if not written.has('*') {
+    fail line.mistake("the pattern has no star: leave out match: to name a file or a folder")
+  }
+
+  if written.bytes.all(byte => byte is '*' | '/') {
+    fail line.mistake(
+      "a pattern needs more than stars and slashes (unowned: gets whatever no rule covers)"
+    )
+  }
+
+  names = names_in(written)
+  if names.any(name => name != "**" and name.contains("**")) {
+    fail line.mistake("** has to be a whole name, as in docs/**/*.pdf")
+  }
+
+  if names.last() == "**" {
+    fail line.mistake("** can't be the last name: a folder covers everything below it already")
+  }
+
+  // A row of ** means the same as one. Dropping the others keeps them from costing time.
+  stretches = names.split_where(name => name == "**").map(stretch => copy stretch)
+  Pattern { head: stretches[0], tails: stretches[1..].filter(stretch => not stretch.is_empty()) }
+}
+
+// Splits a path or a pattern into its names, in the form that they're matched in.
+pub fn names_in(path: Str) -> List<Text> { path.split('/').map(name => for_glob(name)) }
+
+const special_to_glob = ascii_set(`\?`)
+
+// To glob, `?` and `\` are special, and an escape is several characters. So each of those becomes
+// two control characters, which no path has. The first is always 16 or more and the second is less,
+// so a match can't start or end between them.
+fn for_glob(name: Str) -> Text {
+  var recoded = "", rest = name
+  while rest.bytes.find_in(special_to_glob) is some(at) {
+    (byte, size) = special_at_start(rest[at..])
+    recoded.add(rest[..at])
+    recoded.push(16 + byte / 16)
+    recoded.push(byte % 16)
+    rest = rest[at + size..]
+  }
+
+  recoded + rest
+}
+
+// Returns the byte that a leading `?`, `\\` or `\xNN` stands for, and the size of that spelling.
+fn special_at_start(text: Str) -> (u8, Size) {
+  if text.starts_with("?") { return ('?', 1) }
+  if text.starts_with(`\\`) { return ('\\', 2) }
+  (u8(text[2..4].parse_digits(16) else panic("a path is spelled as a report spells it")), 4)
+}
+
+// Returns the most names that the pattern matches from the start of a path, or none if it doesn't
+// cover the path. Nothing is tried twice, so more stars can't make it hang.
+pub fn Pattern.depth_in(self, names: [Text]) -> Size? {
+  if not fits(@head, names, 0) { return none }
+  last = @tails.last() else return @head.size
+
+  // Taking the first place for each stretch leaves the most room for the last.
+  var used = @head.size
+  for stretch in @tails[..@tails.size - 1] { used = try earliest_end(stretch, names, used) }
+  latest_end(last, names, used)
+}
+
+fn earliest_end(stretch: [Text], names: [Text], from: Size) -> Size? {
+  for start in from..names.size + 1 {
+    if fits(stretch, names, start) { return start + stretch.size }
+  }
+
+  none
+}
+
+fn latest_end(stretch: [Text], names: [Text], from: Size) -> Size? {
+  for start in reverse from..names.size + 1 {
+    if fits(stretch, names, start) { return start + stretch.size }
+  }
+
+  none
+}
+
+fn fits(stretch: [Text], names: [Text], start: Size) -> Bool {
+  if stretch.size > names.size - start { return false }
+  for at, wanted in stretch {
+    if not glob.matches_wildcard(wanted, names[start + at]) { return false }
+  }
+
+  true
+}
