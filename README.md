@@ -30,7 +30,16 @@ Build it with `stet release -o out/driftmail`, and keep the files in out/ togeth
 
 **With `--require-end`,** the last line that isn't blank must be exactly `# end` in both digest files, or the run exits with 2. So have your job write that line only if recording succeeded. Without the option, `# end` is an ordinary comment, and a file that was cut between two lines can't be told from a whole one. Its missing outputs are then mailed as vanished, or as new if it's last night's, with exit code 0.
 
-**The owner list** names the sender, the address for the report of unowned paths, and a maintainer for each file or folder. The longest rule that covers a path wins. There are no wildcards, and a path with spaces goes in quotes. In both files, a line that starts with `#` is a comment.
+**The owner list** names the sender, the address for the report of unowned paths, and a maintainer for each file or folder. A path with spaces goes in quotes. In both files, a line that starts with `#` is a comment.
+
+**A pattern** follows `match:`, and is written as a path is. It covers each path that it matches from the start, and everything below that.
+
+    match: lib/libssl.so*     ann@example.org
+    match: "my docs/**/*.pdf" bob@example.org
+
+Slashes divide it into names. `*` stands for any characters within one name, or none, even in quotes. `**` as a whole name stands for any number of names, or none, and can't come last. All else is literal, including `?` and `[`, and case matters. Without `match:` there are no wildcards, and a path with a star goes in quotes.
+
+**The deepest rule wins,** counted in names, and a pattern counts at the deepest that it matches. At equal depth a plain rule beats a pattern, and an earlier pattern beats a later one. So `**/*.pyc` beats `lib/py` for `lib/py/a.pyc`, and `lib/ssl` beats `lib/*` for `lib/ssl/a.so`.
 
 **A dry run warns** of each rule that covers no output in either digest file, as with `/bin` or `bin:` for `bin`. An unchanged output counts, and so does one that a longer rule wins. Above, nothing is in "my docs", so it prints this on standard error:
 

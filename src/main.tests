@@ -501,3 +501,33 @@ test "each line of a rule that covers nothing has its own warning, even if it's 
     expect run_command(dry_run) == CommandResult { stderr }
   })
 }
+
+test "a pattern follows a library to its next version, in its maintainer's one report"
+    with scenarios {
+  with_tool(() => {
+    write_inputs(
+      "aa  bin/openssl\naa  lib/libssl.so.3.1\naa  lib/libz.so.1\n",
+      "bb  bin/openssl\ncc  lib/libssl.so.3.2\naa  lib/libz.so.1\n",
+    )
+    write_file(
+      "owners",
+      "{addresses}match: lib/libssl.so* Ann@x.org\nbin/openssl ann@x.org\nlib bob@x.org\n",
+    )
+    expect run_command(dry_run) == CommandResult {}
+    expect saved_messages().map(message => (header(message, "To"), header(message, "Subject")))
+      == [("Ann@x.org", "Your outputs drifted on 2027-01-07: 1 changed, 1 vanished, 1 new")]
+
+    since = checkpoint()
+    expect run_command(real_run) == CommandResult {} and received(since) == saved_messages()
+  })
+}
+
+test "a wrong pattern is named by its list and line" with scenarios {
+  with_tool(() => {
+    write_file("owners", "{addresses}match: docs/** ann@x.org\n")
+    expect_refusal(
+      dry_run,
+      "owners:3: ** can't be the last name: a folder covers everything below it already",
+    )
+  })
+}

@@ -2,6 +2,8 @@
 import smtp
 import ./digests { Run }
 import ./lines { Line, Mistake }
+import ./pattern_rules { Match, PatternRules }
+import ./patterns
 
 pub type Email = Text where smtp.Address.parse(it) is not none
 
@@ -16,9 +18,13 @@ pub type Owner = maintainer(Email) | nobody
 pub data OwnerList {
   sender: Email,
   unowned_to: Email,           // who gets the report of unowned paths
-  rules: Map<Text, Email>,     // each file or folder, without a final slash, and its maintainer
-  rule_lines: List<RuleLine>,  // in the list's order, and with any repeats
+  rules: Map<Text, Rule>,      // each file or folder, without a final slash, and its first line
+  rule_lines: List<RuleLine>,  // the same in the list's order, and with any repeats
+  pattern_rules: PatternRules,
 }
+
+// A line that gives a path or a pattern to a maintainer.
+pub data Rule { line_number: Int, maintainer: Email }
 
 pub data RuleLine { number: Int, path: Text }
 
@@ -27,27 +33,40 @@ spec fn covers(rule: Str, path: Str) -> Bool {
   path.bytes.starts_with(rule.bytes) and (path.size == rule.size or path[rule.size] == '/')
 }
 
-pub fn OwnerList.owner_of(self, path: Str) -> Owner {
-  // A path is unowned only if no rule covers it.
-  claim (result is :nobody) == every rule, _ in @rules { not covers(rule, path) }
+pub fn OwnerList.owner_of(self, path: Str) -> Owner uses nothing {
+  if @winner(path) is some(rule) { :maintainer(rule.maintainer) } else { :nobody }
+}
 
-  // Otherwise the longest rule that covers it decides.
-  claim every rule, email in @rules {
-    if covers(rule, path)
-        and every other, _ in @rules { not covers(other, path) or other.size <= rule.size } {
-      result == :maintainer(email)
+// The rule that reaches deepest wins. At equal depth a plain rule beats a pattern, and an earlier
+// pattern beats a later one.
+pub fn OwnerList.winner(self, path: Str) -> Rule? {
+  plain = @longest_rule(path)
+  matches = @pattern_rules.covering(path)
+  best = matches.min_by(found => (-found.depth, found.rule.line_number)) else return plain?.rule
+  if plain is some(found) and found.depth >= best.depth { found.rule } else { best.rule }
+}
+
+fn OwnerList.longest_rule(self, path: Str) -> Match? {
+  // There's none only if no plain rule covers the path.
+  claim (result is none) == every rule, _ in @rules { not covers(rule, path) }
+
+  // Otherwise it's the longest that does.
+  claim every covered, rule in @rules {
+    if covers(covered, path)
+        and every other, _ in @rules { not covers(other, path) or other.size <= covered.size } {
+      result?.rule == rule
     }
   }
 
   for end in reverse 0..path.size + 1 {
     invariant every rule, _ in @rules { not covers(rule, path) or rule.size < end }
 
-    if (end == path.size or path[end] == '/') and @rules.get(path[..end]) is some(email) {
-      return :maintainer(email)
+    if (end == path.size or path[end] == '/') and @rules.get(path[..end]) is some(rule) {
+      return Match { rule, depth: path[..end].count("/") + 1 }
     }
   }
 
-  :nobody
+  none
 }
 
 spec fn covers_an_output(rule: Str, run: Run) -> Bool {
@@ -105,7 +124,10 @@ pub fn parse(file: [u8]) -> OwnerList {
   // No maintainer has two spellings, which would get them two reports.
   claim if succeeds {
     every _, one in result.rules {
-      every _, other in result.rules { one == other or one.lower_ascii() != other.lower_ascii() }
+      every _, other in result.rules {
+        one.maintainer == other.maintainer
+          or one.maintainer.lower_ascii() != other.maintainer.lower_ascii()
+      }
     }
   }
 
@@ -114,14 +136,17 @@ pub fn parse(file: [u8]) -> OwnerList {
     every path, _ in result.rules { digests.is_usual_spelling(path) }
   }
 
-  var sender: Email? = none, unowned_to: Email? = none, rules = Map<Text, Email>()
+  var sender: Email? = none, unowned_to: Email? = none, rules = Map<Text, Rule>()
   var rule_lines = List<RuleLine>()
+  var with_patterns = PatternRules.new(), seen_patterns = Map<Text, Rule>()
 
   // A maintainer whose address is written in different cases still gets just one mail.
   var first_spellings = Map<Text, Email>()
   for line in lines.split(file) {
     invariant every lowercase, first in first_spellings { lowercase == first.lower_ascii() }
-    invariant every _, known in rules { first_spellings.get(known.lower_ascii()) == known }
+    invariant every _, known in rules {
+      first_spellings.get(known.maintainer.lower_ascii()) == known.maintainer
+    }
 
     if line.is_comment() { continue }
     (label, email) = parse_line(line)
@@ -132,14 +157,17 @@ pub fn parse(file: [u8]) -> OwnerList {
       if unowned_to is not none { fail line.mistake("unowned: is given twice") }
       unowned_to = email
     } else {
-      path = parse_path(line, label)
       maintainer = first_spellings.get_or_insert(email.lower_ascii(), email)
-      if rules.get(path) is some(earlier) and earlier != maintainer {
-        fail line.mistake("{path} already belongs to {earlier}")
+      rule = Rule { line_number: line.number, maintainer }
+      if after_match(label) is some(written) {
+        text = parse_pattern_text(line, written)
+        with_patterns.add(patterns.parse(line, text), rule)
+        assign(edit seen_patterns, line, text, rule)
+      } else {
+        path = parse_plain_path(line, label)
+        assign(edit rules, line, path, rule)
+        rule_lines.push(RuleLine { number: line.number, path })
       }
-
-      rules[path] = maintainer
-      rule_lines.push(RuleLine { number: line.number, path })
     }
   }
 
@@ -149,6 +177,15 @@ pub fn parse(file: [u8]) -> OwnerList {
       else fail missing("the address for unowned paths", "unowned: release@example.org"),
     rules,
     rule_lines,
+    pattern_rules: with_patterns,
+  }
+}
+
+// A path or a pattern may be repeated for the same maintainer, and then keeps its first line.
+fn assign(edit rules: Map<Text, Rule>, line: Line, text: Str, rule: Rule) {
+  first = rules.get_or_insert(text, rule)
+  if first.maintainer != rule.maintainer {
+    fail line.mistake("{text} already belongs to {first.maintainer}")
   }
 }
 
@@ -168,8 +205,32 @@ fn parse_line(line: Line) -> (Text, Email) {
   (text[..gap].trim(), email)
 }
 
-// Without quotes, a space or a star is more likely a second maintainer or a wildcard, and such a
-// rule would quietly match nothing. So would one with a stray quote.
+// Returns what follows `match:` and its spaces, or none for a plain rule, such as `match:x`.
+fn after_match(label: Str) -> Str? {
+  rest = try label.strip_prefix("match:")
+  if rest.is_empty() or spaces.has(rest[0]) { rest.trim_start_chars(spaces) } else { none }
+}
+
+fn parse_pattern_text(line: Line, written: Str) -> Text {
+  if written.is_empty() {
+    fail line.mistake("expected a pattern and an address after match:")
+  }
+
+  parse_path(line, unquote(line, written))
+}
+
+// Without quotes, a star is more likely meant as a wildcard, and the rule would match nothing.
+fn parse_plain_path(line: Line, label: Str) -> Text {
+  written = unquote(line, label)
+  if label.has('*') and not label.starts_with(`"`) {
+    fail line.mistake("a star is only a wildcard in a pattern: put match: and a space before it")
+  }
+
+  parse_path(line, written)
+}
+
+// Without quotes, a space is more likely to come before a second maintainer, and such a rule would
+// quietly match nothing. So would one with a stray quote.
 fn unquote(line: Line, label: Str) -> Text {
   if label.strip_prefix(`"`)?.strip_suffix(`"`) is some(quoted)
       and not quoted.replace(`""`, "").has('"') {
@@ -184,17 +245,12 @@ fn unquote(line: Line, label: Str) -> Text {
     fail line.mistake("expected one path and one address (put a path with spaces in quotes)")
   }
 
-  if label.has('*') {
-    fail line.mistake("there are no wildcards: name a file or a folder")
-  }
-
   label
 }
 
-fn parse_path(line: Line, label: Str) -> Text {
+fn parse_path(line: Line, written: Str) -> Text {
   claim if succeeds { digests.is_usual_spelling(result) }
 
-  written = unquote(line, label)
   path = written[lines.leading_dot_size(written)..].trim_suffix("/")
   if path == "" or path == "." {
     fail line.mistake("name a file or a folder (unowned: gets whatever no rule covers)")

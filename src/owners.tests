@@ -9,6 +9,11 @@ fn owner(rules: Str, path: Str) -> Text {
 
 fn in_quotes(path: Str) -> Text { `"` + path.replace(`"`, `""`) + `"` }
 
+// The rules start on line 3.
+fn winning_line(rules: Str, path: Str) -> Int? {
+  parse("{header}{rules}").winner(path)?.line_number
+}
+
 fn mistake_in(file: [u8]) -> Mistake? {
   _ = parse(file) catch mistake { return mistake }
   none
@@ -17,7 +22,8 @@ fn mistake_in(file: [u8]) -> Mistake? {
 test "reads the sender, the address for unowned paths and the rules" {
   list = parse("# owners\r\n{header}\n  ./bin/ \t ann@x.org \r\nREADME bob@x.org")
   expect list.sender == "nightly@x.org" and list.unowned_to == "release@x.org"
-  expect list.rules.map((path, email) => "{path}={email}") == ["bin=ann@x.org", "README=bob@x.org"]
+  expect list.rules.map((path, rule) => "{path}={rule.maintainer}")
+    == ["bin=ann@x.org", "README=bob@x.org"]
 }
 
 test "the longest rule wins, in whatever order the rules come" {
@@ -114,7 +120,8 @@ test "both addresses are required" {
 }
 
 test "a damaged list is read or refused, without a panic" (position: u16, byte: u8) {
-  var file = concat([header, "./bin/ ann@x.org\n\"a é\"\tbob@x.org\r\n"])
+  var file =
+    concat([header, "./bin/ ann@x.org\n\"a é\"\tbob@x.org\r\nmatch: a/**/\\x09*.b cy@x.org\n"])
   file[Int(position) % file.size] = byte
   _ = mistake_in(file)
 }
@@ -143,5 +150,67 @@ test "a line is refused, or else it's a rule for just the path that it writes" (
   written = quote + pieces.map(piece => piece.text).join("") + quote
   list = parse("{header}{written}{each(" ", "\t", " \t ")}ann@x.org\n") catch _ { return }
   [path] = list.rules.keys() else panic("expected one rule")
-  expect ways_to_write(path).has(written.trim()) and list.rules.get(path) == "ann@x.org"
+  expect ways_to_write(path).has(written.trim()) and list.rules.get(path)?.maintainer == "ann@x.org"
+}
+
+test "a pattern is written as a rule's path is" {
+  start = each("match: ", "match:\t", " match: \t ")
+  expect owner("{start}{each("a/*.b", "./a/*.b/", `".//a/*.b/"`)} ann@x.org", "a/x.b/c")
+    == "ann@x.org"
+  expect owner(start + `"my ""old"" docs/\x09*" ann@x.org`, `my "old" docs/\x09a`) == "ann@x.org"
+}
+
+test "a line without match: and a space is a plain rule" {
+  (written, path) = each(("match:a", "match:a"), (`"match:"`, "match:"), (`"s/*"`, "s/*"))
+  expect owner("{written} ann@x.org", path) == "ann@x.org"
+  expect owner("{written} ann@x.org", each("a", "s/x")) == "nobody"
+}
+
+test "an unquoted star is refused with a hint" {
+  expect mistake_in("{header}{each("lib/*.so", "match:lib/*.so")} ann@x.org\n") == Mistake {
+    line_number: 3,
+    reason: "a star is only a wildcard in a pattern: put match: and a space before it",
+  }
+}
+
+test "a line that isn't a pattern is refused" {
+  written = each("", `""`, "lib", "./*", "docs/**", "docs/**/", "a**", "my docs/*", `a"*`, `\x0*`)
+  expect mistake_in("{header}match: {written} ann@x.org\n")?.line_number == 3
+  expect mistake_in("{header}{each("match:", "match: a*")}\n")?.line_number == 3
+}
+
+test "a pattern can't have two maintainers" {
+  expect mistake_in("{header}match: lib/*.so ann@x.org\nmatch: \"./lib/*.so/\" bob@x.org\n")
+    == Mistake { line_number: 4, reason: "lib/*.so already belongs to ann@x.org" }
+
+  // A quoted star isn't the same thing.
+  expect winning_line("match: s/* ann@x.org\n\"s/*\" bob@x.org\n", "s/*") == 4
+}
+
+test "the deepest rule wins, then a plain one, and then the earliest" {
+  rules = """
+    match: **/*.pyc ann@x.org
+    match: lib/* bob@x.org
+    lib/py cy@x.org
+    lib/py/keep.pyc di@x.org
+    lib/py/ cy@x.org
+    match: lib/z* ed@x.org
+    match: lib/* BOB@x.org
+    lib flo@x.org
+    """
+  (path, line) = each(
+    ("lib/py/a.pyc", 3),
+    ("lib/py/a.py", 5),
+    ("lib/py/keep.pyc", 6),
+    ("lib/py/keep.pyc/a.pyc", 3),
+    ("lib/z/a.so", 4),
+    ("lib/a.pyc", 3),
+    ("lib", 10),
+  )
+  expect winning_line(rules, path) == line
+}
+
+test "a pattern counts for an address's first spelling" {
+  expect owner("match: a* Ann@x.org\nb ann@x.org\n", each("a", "b")) == "Ann@x.org"
+  expect owner("b Ann@x.org\nmatch: a* ann@x.org\n", each("a", "b")) == "Ann@x.org"
 }
