@@ -6,8 +6,9 @@ import ./lines { Line }
 type Stretch = List<Text>
 
 pub type Pattern {
-  head: Stretch,         // what comes before the first **, which may be nothing
-  tails: List<Stretch>,  // what follows each **
+  pub readonly prefix: Text,  // the text before the first star, which starts every path it covers
+  head: Stretch,              // what comes before the first **, which may be nothing
+  tails: List<Stretch>,       // what follows each **
 }
 
 // `written` has to be spelled as a report spells a path.
@@ -33,7 +34,11 @@ pub fn parse(line: Line, written: Str) -> Pattern {
 
   // A row of ** means the same as one. Dropping the others keeps them from costing time.
   stretches = names.split_where(name => name == "**").map(stretch => copy stretch)
-  Pattern { head: stretches[0], tails: stretches[1..].filter(stretch => not stretch.is_empty()) }
+  Pattern {
+    prefix: written.cut('*').0,
+    head: stretches[0],
+    tails: stretches[1..].filter(stretch => not stretch.is_empty()),
+  }
 }
 
 // Splits a path or a pattern into its names, in the form that they're matched in.
@@ -95,8 +100,14 @@ fn latest_end(stretch: [Text], names: [Text], from: Size) -> Size? {
 fn fits(stretch: [Text], names: [Text], start: Size) -> Bool {
   if stretch.size > names.size - start { return false }
   for at, wanted in stretch {
-    if not glob.matches_wildcard(wanted, names[start + at]) { return false }
+    if not matches_name(wanted, names[start + at]) { return false }
   }
 
   true
+}
+
+// glob reads all of its pattern, which could be huge. But stars aren't side by side, so one that's
+// more than about twice as long as the name has too many other characters to match.
+fn matches_name(wanted: Str, name: Str) -> Bool {
+  wanted.size / 2 <= name.size and glob.matches_wildcard(wanted, name)
 }

@@ -11,6 +11,7 @@ test depth {
   "bin/*.sh", "bin/.sh"                   => 2
   "bin/*.sh", "bin/a.SH"                  => none
   "bin/*.sh", "bin/sub/a.sh"              => none
+  "*a*b*", "ab"                           => 1
   "ab*ba", "aba"                          => none
   "docs/**/*.pdf", "docs/a.pdf"           => 2
   "docs/**/*.pdf", "docs/x/y/b.pdf"       => 4
