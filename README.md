@@ -41,9 +41,11 @@ Slashes divide it into names. `*` stands for any characters within one name, or 
 
 **The deepest rule wins,** counted in names, and a pattern counts at the deepest that it matches. At equal depth a plain rule beats a pattern, and an earlier pattern beats a later one. So `**/*.pyc` beats `lib/py` for `lib/py/a.pyc`, and `lib/ssl` beats `lib/*` for `lib/ssl/a.so`.
 
-**A dry run warns** of each rule that covers no output in either digest file, as with `/bin` or `bin:` for `bin`. An unchanged output counts, and so does one that a longer rule wins. Above, nothing is in "my docs", so it prints this on standard error:
+**A dry run warns** of each rule or pattern that covers no output in either digest file, as with `/bin` or `bin:` for `bin`. An unchanged output counts, and so does one that another rule wins. Above, nothing is in "my docs", so it prints this on standard error:
 
     driftmail: owners:4: warning: the rule covers no output
+
+A pattern that covers some outputs but wins none, in either file, gets `the pattern wins no output` instead. A plain rule never gets that one.
 
 Warnings change neither the mbox file nor the exit code. A real run prints none, since a folder may not be built yet.
 

@@ -9,6 +9,7 @@ import ./digests
 import ./lines { Mistake }
 import ./messages { Message }
 import ./owners
+import ./warnings
 
 // Mails each maintainer one report of the outputs whose digests drifted between two nightly runs.
 data Options {
@@ -77,8 +78,9 @@ fn read_messages(options: Options) -> List<Message> {
 
   // A real run doesn't warn, since a rule's folder may not be built yet.
   if options.dry_run is not none {
-    for rule in owner_list.unused_rules(previous, current) {
-      complain("{options.owner_list.text()}:{rule.number}: warning: the rule covers no output")
+    for warning in warnings.find(previous, current, owner_list) {
+      place = "{options.owner_list.text()}:{warning.line_number}"
+      complain("{place}: warning: {warning.problem.message}")
     }
   }
 

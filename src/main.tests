@@ -531,3 +531,20 @@ test "a wrong pattern is named by its list and line" with scenarios {
     )
   })
 }
+
+fn loser_warning(line_number: Int) -> Text {
+  "driftmail: owners:{line_number}: warning: the pattern wins no output\n"
+}
+
+test "a dry run warns of patterns that cover or win nothing, and a real run doesn't"
+    with scenarios {
+  with_tool(() => {
+    write_inputs(whole_listing, "ab  bin/a\n")
+    write_file(
+      "owners",
+      "{addresses}match: bin/* ann@x.org\nbin/a bob@x.org\nmatch: x* ann@x.org\n",
+    )
+    expect run_command(dry_run) == CommandResult { stderr: loser_warning(3) + warning(5) }
+    expect run_command(real_run) == CommandResult {}
+  })
+}

@@ -37,11 +37,14 @@ pub fn OwnerList.owner_of(self, path: Str) -> Owner uses nothing {
   if @winner(path) is some(rule) { :maintainer(rule.maintainer) } else { :nobody }
 }
 
-// The rule that reaches deepest wins. At equal depth a plain rule beats a pattern, and an earlier
-// pattern beats a later one.
 pub fn OwnerList.winner(self, path: Str) -> Rule? {
+  @winner_among(path, @pattern_rules.covering(path))
+}
+
+// `matches` are the patterns that cover the path. The rule that reaches deepest wins. At equal
+// depth a plain rule beats a pattern, and an earlier pattern beats a later one.
+pub fn OwnerList.winner_among(self, path: Str, matches: [Match]) -> Rule? {
   plain = @longest_rule(path)
-  matches = @pattern_rules.covering(path)
   best = matches.min_by(found => (-found.depth, found.rule.line_number)) else return plain?.rule
   if plain is some(found) and found.depth >= best.depth { found.rule } else { best.rule }
 }

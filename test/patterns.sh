@@ -37,3 +37,4 @@ echo "aa  $(repeat d/ 100000)d" >> later
 
 timeout 60 "$PROGRAM" new later starry --dry-run out.mbox 2> warnings
 test "$(grep '^To: ' out.mbox)" = 'To: release@x.org'
+test "$(grep -c 'warning: the rule covers no output$' warnings)" = 3
