@@ -49,6 +49,16 @@ A pattern that covers some outputs but wins none, in either file, gets `the patt
 
 Warnings change neither the mbox file nor the exit code. A real run prints none, since a folder may not be built yet.
 
+## See who owns what
+    ../out/driftmail last-night tonight owners --who
+
+This prints a line for each output in either digest file, drifted or not, sorted by path. It has the address that the output's report would go to, the number of the winning line or `unowned`, and the path, with tabs between them:
+
+    ann@example.org	3	bin/tool
+    release@example.org	unowned	stray
+
+It sends nothing, writes no file and needs no relay. It checks its inputs as any run does, and prints a dry run's warnings. It can't be used with `--dry-run`.
+
 ## Send it
 Leave out `--dry-run`, and name your relay:
 
@@ -61,8 +71,8 @@ The reports share a connection. Since a relay may limit the messages on one, a r
 
 | Exit code | Meaning |
 |-|-|
-| 0 | The relay accepted every report, or the mbox file was written. |
-| 1 | Some weren't confirmed, and standard error names each, or the mbox file couldn't be written. Rerun it. |
+| 0 | The relay accepted every report, or the mbox file or the lines of `--who` were written. |
+| 1 | Some weren't confirmed, and standard error names each, or the mbox file or the lines of `--who` couldn't be written. Rerun it. |
 | 2 | An input, an option or a setting is wrong. Nothing was sent or written. |
 
 ## What's proved and what's tested

@@ -1,4 +1,5 @@
-// The command: reads the three input files, and sends the run's messages or saves them.
+// The command: reads the three input files, and sends the run's messages, saves them, or says who
+// owns what.
 import cli
 import io
 import settings
@@ -10,6 +11,7 @@ import ./lines { Mistake }
 import ./messages { Message }
 import ./owners
 import ./warnings
+import ./who
 
 // Mails each maintainer one report of the outputs whose digests drifted between two nightly runs.
 data Options {
@@ -17,16 +19,17 @@ data Options {
   current: cli.File,     // tonight's digests
   owner_list: cli.File,  // who maintains which paths
   dry_run: cli.File?,    // write the messages to this mbox file, and send nothing
+  who: Bool,             // print who owns each output, and send nothing
   require_end: Bool,     // refuse a digest file whose last line isn't "# end"
   no_tls: Bool,          // talk to a relay on this machine without TLS
-}
+} where not who or dry_run is none, "--who can't be used with --dry-run"
 
 Options is cli.Cli {
   previous as "PREVIOUS", current as "CURRENT", owner_list as "OWNERS", dry_run as "--dry-run MBOX"
 }
 
 // A message that wasn't sent has been named already, as it failed.
-type Failure = bad_input(Text) | not_saved(Text) | not_sent
+type Failure = bad_input(Text) | not_written(Text) | not_sent
 
 fn load<T: Owned>(file: cli.File, parse: fn([u8]) -> T fails Mistake) -> T {
   contents = io.read(file.path()) catch e { fail Failure.bad_input(e.unquoted()) }
@@ -43,8 +46,10 @@ fn load_run(file: cli.File, require_end: Bool) -> digests.Run {
   })
 }
 
-fn read_messages(options: Options) -> List<Message> {
-  // The messages are those of the three files that were named, and none is taken for another.
+data Inputs { previous: digests.Run, current: digests.Run, owner_list: owners.OwnerList }
+
+fn read_inputs(options: Options) -> Inputs {
+  // The inputs are those of the three files that were named, and none is taken for another.
   // With --require-end, both digest files are marked as whole.
   claim if succeeds {
     any io.read(previous_path, _) returned last_night {
@@ -59,7 +64,7 @@ fn read_messages(options: Options) -> List<Message> {
               or digests.has_end_line(last_night) and digests.has_end_line(tonight))
             and owners.parse(rules) returns owner_list
             and previous.recorded_at < current.recorded_at
-            and result == messages.compose(previous, current, owner_list)
+            and identical(result, Inputs { previous, current, owner_list })
         }
       }
     }
@@ -77,14 +82,35 @@ fn read_messages(options: Options) -> List<Message> {
   }
 
   // A real run doesn't warn, since a rule's folder may not be built yet.
-  if options.dry_run is not none {
+  if options.dry_run is not none or options.who {
     for warning in warnings.find(previous, current, owner_list) {
       place = "{options.owner_list.text()}:{warning.line_number}"
       complain("{place}: warning: {warning.problem.message}")
     }
   }
 
-  messages.compose(previous, current, owner_list)
+  Inputs { previous, current, owner_list }
+}
+
+fn read_messages(options: Options) -> List<Message> {
+  claim if succeeds {
+    any read_inputs(given) returned inputs {
+      given == options
+        and result == messages.compose(inputs.previous, inputs.current, inputs.owner_list)
+    }
+  }
+
+  inputs = read_inputs(options)
+  messages.compose(inputs.previous, inputs.current, inputs.owner_list)
+}
+
+fn print_owners(options: Options) {
+  inputs = read_inputs(options)
+
+  // Other ways to print would choose their own exit code if the output were lost.
+  io.write_stdout(who.listing(inputs.previous, inputs.current, inputs.owner_list)) catch e {
+    fail Failure.not_written(e.unquoted())
+  }
 }
 
 fn save_mbox(options: Options, mbox: Path, batch: [Message]) {
@@ -101,7 +127,7 @@ fn save_mbox(options: Options, mbox: Path, batch: [Message]) {
 
     io.save_or_print(mbox, add => for message in batch { add(delivery.mbox_entry(message)) })
   } catch io.Error(e) {
-    fail Failure.not_saved(e.unquoted())
+    fail Failure.not_written(e.unquoted())
   }
 }
 
@@ -148,8 +174,16 @@ spec fn is_delivered(options: Options) -> Bool {
   }
 }
 
+spec fn is_done(options: Options) -> Bool {
+  if options.who {
+    any print_owners(given) returned _ { given == options }
+  } else {
+    is_delivered(options)
+  }
+}
+
 fn run(options: Options) {
-  claim if succeeds { is_delivered(options) }
+  claim if succeeds { is_done(options) }
 
   // Even a run that fails sends only what came of inputs that passed their checks.
   claim before delivery.send_all(_, sent, _) {
@@ -160,6 +194,11 @@ fn run(options: Options) {
   claim if options.dry_run is not none { send never called }
   claim never uses network except [send]
 
+  // --who sends nothing, and saves nothing.
+  claim if options.who { send never called and save_mbox never called }
+  claim never uses files except [files.read, save_mbox]
+
+  if options.who { return print_owners(options) }
   batch = read_messages(options)
   if options.dry_run is some(mbox) {
     save_mbox(options, mbox.path(), batch)
@@ -171,11 +210,11 @@ fn run(options: Options) {
 fn complain(problem: Str) { Log.line("driftmail: {system.unquoted_line(problem)}") }
 
 fn main() -> u8 {
-  // It only exits with 0 after --help, once the mbox file is saved, or once the relay has accepted
-  // each of the run's messages.
+  // It only exits with 0 after --help, once --who has printed its lines, once the mbox file is
+  // saved, or once the relay has accepted each of the run's messages.
   claim if result == 0 {
     (any cli.read<Options>(_, _, _, _, _) failed stop { stop.reason is :help })
-      or any cli.read<Options>(_, _, _, _, _) returned options { is_delivered(options) }
+      or any cli.read<Options>(_, _, _, _, _) returned options { is_done(options) }
   }
 
   // It goes through its messages once, and has no other way to send any.
@@ -184,14 +223,16 @@ fn main() -> u8 {
 
   // With 2, nothing was sent or written.
   claim if result == 2 {
-    delivery.send_all never called and io.save_or_print never called
+    delivery.send_all never called
+      and io.save_or_print never called
+      and io.write_stdout never called
   }
 
   options = cli.read<Options>("driftmail") catch e { return cli.report(e) }
   run(options) catch failure {
     match failure {
       :not_sent => return 1
-      :not_saved(problem) => {
+      :not_written(problem) => {
         complain(problem)
         return 1
       }

@@ -22,6 +22,15 @@ test ! -s warnings
 test "$(grep -c '^To: ' out.mbox)" = 1001
 test "$(grep -c '^Subject: .*: 1 vanished, 1 new$' out.mbox)" = 1001
 
+timeout 60 "$PROGRAM" old new owners --who > listed
+test "$(wc -l < listed)" -eq 1001001
+cut -f 3 listed | LC_ALL=C sort -cu
+grep -qx "$(printf 'm999@x.org\t1002\tlib/lib999.so.2.999')" listed
+
+# A reader that goes away doesn't pass for success.
+{ "$PROGRAM" old new owners --who 2> error || echo $? > code; } | head -n 1 > first
+test "$(cat code)" = 1
+
 # Prints $1, $2 times.
 repeat() { awk -v text="$1" -v count="$2" 'BEGIN { while (count-- > 0) printf "%s", text }'; }
 
