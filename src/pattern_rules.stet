@@ -9,6 +9,15 @@ pub type PatternRules {
   by_prefix: Map<List<u8>, List<Size>>,  // the positions in `all` of the patterns with each prefix
   prefix_sizes: List<Size>,
 }
+  claim every at, entry in @all {
+    @prefix_sizes.has(entry.pattern.prefix.size)
+      and @by_prefix.get(entry.pattern.prefix.bytes) is some(positions)
+      and positions.has(at)
+  }
+
+  claim every prefix, positions in @by_prefix {
+    every at in positions { at < @all.size and @all[at].pattern.prefix.bytes == prefix }
+  }
 
 // A rule that covers a path, and how many names deep it reaches into that path.
 pub data Match { rule: Rule, depth: Size }
@@ -23,7 +32,23 @@ pub fn PatternRules.add(edit self, take pattern: Pattern, take rule: Rule) {
   @all.push(PatternRule { pattern, rule })
 }
 
+// These are just the patterns that cover the path, each with its depth.
+pub spec fn PatternRules.are_covering(self, matches: [Match], path: Str) -> Bool {
+  (every found in matches {
+    any entry in @all {
+      entry.rule == found.rule and entry.pattern.reach(path) == found.depth
+    }
+  })
+    and every entry in @all {
+      if entry.pattern.reach(path) is some(depth) {
+        any found in matches { found.rule == entry.rule and found.depth == depth }
+      }
+    }
+}
+
 pub fn PatternRules.covering(self, path: Str) -> List<Match> {
+  claim @are_covering(result, path)
+
   candidates = @with_prefix_of(path)
   if candidates.is_empty() { return [] }
   names = patterns.names_in(path)
@@ -35,8 +60,20 @@ pub fn PatternRules.covering(self, path: Str) -> List<Match> {
 
 // Returns the positions of the patterns whose prefix the path starts with.
 fn PatternRules.with_prefix_of(self, path: Str) -> List<Size> {
+  claim every at in result { at < @all.size }
+  claim every at, entry in @all {
+    result.has(at) == path.bytes.starts_with(entry.pattern.prefix.bytes)
+  }
+
   var found = List<Size>()
-  for size in @prefix_sizes {
+  for done, size in @prefix_sizes {
+    invariant every at in found { at < @all.size }
+    invariant every at, entry in @all {
+      found.has(at)
+        == (path.bytes.starts_with(entry.pattern.prefix.bytes)
+          and @prefix_sizes[..done].has(entry.pattern.prefix.size))
+    }
+
     if size <= path.size and @by_prefix.get(path.bytes[..size]) is some(positions) {
       found.extend(positions)
     }

@@ -69,16 +69,87 @@ fn special_at_start(text: Str) -> (u8, Size) {
   (u8(text[2..4].parse_digits(16) else panic("a path is spelled as a report spells it")), 4)
 }
 
+spec fn is_at(stretch: [Text], names: [Text], start: Int) -> Bool {
+  0 <= start <= names.size - stretch.size
+    and every at, wanted in stretch { matches_name(wanted, names[start + at]) }
+}
+
+// The first `end` names are the head, and then each of the tails, with any names before each.
+spec fn ends_at(head: [Text], tails: [Stretch], names: [Text], end: Int) -> Bool {
+  decreases tails.size
+  claim if result { is_at(head, names, 0) }
+
+  last = tails.last() else return end == head.size and is_at(head, names, 0)
+  is_at(last, names, end - last.size) and any before in 0..end - last.size + 1 {
+    ends_at(head, tails[..tails.size - 1], names, before)
+  }
+}
+
+// What `depth_in` says of a path that has the pattern's prefix. It's only tested that it would be
+// none for any other.
+pub spec fn Pattern.reach(self, path: Str) -> Size? {
+  if path.bytes.starts_with(@prefix.bytes) { @depth_in(names_in(path)) } else { none }
+}
+
 // Returns the most names that the pattern matches from the start of a path, or none if it doesn't
 // cover the path. Nothing is tried twice, so more stars can't make it hang.
 pub fn Pattern.depth_in(self, names: [Text]) -> Size? {
+  claim if result is some(depth) { ends_at(@head, @tails, names, depth) }
+  claim every end: Int {
+    if ends_at(@head, @tails, names, end) { result is some(depth) and end <= depth }
+  }
+
+  claim terminates
+
   if not fits(@head, names, 0) { return none }
   last = @tails.last() else return @head.size
 
   // Taking the first place for each stretch leaves the most room for the last.
   var used = @head.size
-  for stretch in @tails[..@tails.size - 1] { used = try earliest_end(stretch, names, used) }
+  for at, stretch in @tails[..@tails.size - 1] {
+    invariant ends_at(@head, @tails[..at], names, used)
+    invariant every end: Int {
+      if ends_at(@head, @tails[..at], names, end) { used <= end }
+    }
+
+    prove every end: Int {
+      if ends_at(@head, @tails, names, end) {
+        any before in 0..names.size + 1 { ends_at(@head, @tails[..at + 1], names, before) }
+      }
+    } by {
+      earlier_tails_end_too(@head, @tails, names, end, at + 1)
+    }
+
+    used = try earliest_end(stretch, names, used)
+  }
+
   latest_end(last, names, used)
+}
+
+proof fn earlier_tails_end_too(
+  head: [Text],
+  tails: [Stretch],
+  names: [Text],
+  end: Int,
+  count: Int,
+) {
+  require 0 <= count <= tails.size
+  decreases tails.size
+  claim if ends_at(head, tails, names, end) {
+    any before in 0..names.size + 1 { ends_at(head, tails[..count], names, before) }
+  }
+
+  if count < tails.size {
+    shorter = tails[..tails.size - 1]
+    prove shorter[..count] == tails[..count]
+    prove every middle: Int {
+      if ends_at(head, shorter, names, middle) {
+        any before in 0..names.size + 1 { ends_at(head, tails[..count], names, before) }
+      }
+    } by {
+      earlier_tails_end_too(head, shorter, names, middle, count)
+    }
+  }
 }
 
 fn earliest_end(stretch: [Text], names: [Text], from: Size) -> Size? {
@@ -98,6 +169,8 @@ fn latest_end(stretch: [Text], names: [Text], from: Size) -> Size? {
 }
 
 fn fits(stretch: [Text], names: [Text], start: Size) -> Bool {
+  claim result == is_at(stretch, names, start)
+
   if stretch.size > names.size - start { return false }
   for at, wanted in stretch {
     if not matches_name(wanted, names[start + at]) { return false }
