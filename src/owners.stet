@@ -2,7 +2,7 @@
 import smtp
 import ./digests { Run }
 import ./lines { Line, Mistake }
-import ./pattern_rules { Match, PatternRules }
+import ./pattern_rules { Match, PatternRule, PatternRules }
 import ./patterns
 
 pub type Email = Text where smtp.Address.parse(it) is not none
@@ -33,17 +33,69 @@ spec fn covers(rule: Str, path: Str) -> Bool {
   path.bytes.starts_with(rule.bytes) and (path.size == rule.size or path[rule.size] == '/')
 }
 
+spec fn depth_of(rule: Str) -> Int { rule.bytes.count(byte => byte == '/') + 1 }
+
+// No plain rule that covers the path is longer than this one, and no pattern reaches deeper.
+spec fn OwnerList.plain_rule_wins(self, covered: Str, path: Str) -> Bool {
+  covers(covered, path)
+    and (every other, _ in @rules { not covers(other, path) or other.size <= covered.size })
+    and every other in @pattern_rules.all {
+      if other.pattern.reach(path) is some(depth) { depth <= depth_of(covered) }
+    }
+}
+
+// It reaches deeper than each plain rule that covers the path, and than each earlier pattern. No
+// later pattern reaches deeper.
+spec fn OwnerList.pattern_wins(self, entry: PatternRule, path: Str) -> Bool {
+  entry.pattern.reach(path) is some(depth)
+    and (every other, _ in @rules { not covers(other, path) or depth_of(other) < depth })
+    and every other in @pattern_rules.all {
+      if other.pattern.reach(path) is some(other_depth) {
+        other_depth < depth
+          or other_depth == depth and entry.rule.line_number <= other.rule.line_number
+      }
+    }
+}
+
+// A path is unowned just if nothing covers it.
+spec fn OwnerList.is_winner(self, winner: Rule?, path: Str) -> Bool {
+  if winner is some(rule) {
+    (any covered, plain in @rules { plain == rule and @plain_rule_wins(covered, path) })
+      or any entry in @pattern_rules.all { entry.rule == rule and @pattern_wins(entry, path) }
+  } else {
+    (every covered, _ in @rules { not covers(covered, path) })
+      and every entry in @pattern_rules.all { entry.pattern.reach(path) is none }
+  }
+}
+
+// With no ports and no runs, the owner can only depend on the path and the list.
 pub fn OwnerList.owner_of(self, path: Str) -> Owner uses nothing {
+  claim match result {
+    :maintainer(email) => any rule: Rule { rule.maintainer == email and @is_winner(rule, path) }
+    :nobody => @is_winner(none, path)
+  }
+
+  // Where no pattern covers the path, the longest rule that covers it decides.
+  claim if every entry in @pattern_rules.all { entry.pattern.reach(path) is none } {
+    every covered, rule in @rules {
+      if @plain_rule_wins(covered, path) { result == :maintainer(rule.maintainer) }
+    }
+  }
+
   if @winner(path) is some(rule) { :maintainer(rule.maintainer) } else { :nobody }
 }
 
 pub fn OwnerList.winner(self, path: Str) -> Rule? {
+  claim @is_winner(result, path)
+
   @winner_among(path, @pattern_rules.covering(path))
 }
 
 // `matches` are the patterns that cover the path. The rule that reaches deepest wins. At equal
 // depth a plain rule beats a pattern, and an earlier pattern beats a later one.
 pub fn OwnerList.winner_among(self, path: Str, matches: [Match]) -> Rule? {
+  claim if @pattern_rules.are_covering(matches, path) { @is_winner(result, path) }
+
   plain = @longest_rule(path)
   best = matches.min_by(found => (-found.depth, found.rule.line_number)) else return plain?.rule
   if plain is some(found) and found.depth >= best.depth { found.rule } else { best.rule }
@@ -57,15 +109,20 @@ fn OwnerList.longest_rule(self, path: Str) -> Match? {
   claim every covered, rule in @rules {
     if covers(covered, path)
         and every other, _ in @rules { not covers(other, path) or other.size <= covered.size } {
-      result?.rule == rule
+      result is some(found) and found.rule == rule and found.depth == depth_of(covered)
     }
+  }
+
+  // No other reaches deeper.
+  claim every other, _ in @rules {
+    if covers(other, path) { result is some(found) and depth_of(other) <= found.depth }
   }
 
   for end in reverse 0..path.size + 1 {
     invariant every rule, _ in @rules { not covers(rule, path) or rule.size < end }
 
     if (end == path.size or path[end] == '/') and @rules.get(path[..end]) is some(rule) {
-      return Match { rule, depth: path[..end].count("/") + 1 }
+      return Match { rule, depth: path.bytes[..end].count(byte => byte == '/') + 1 }
     }
   }
 
@@ -123,13 +180,19 @@ pub fn OwnerList.recipient_for(self, owner: Owner) -> Email {
   }
 }
 
+spec fn OwnerList.has_maintainer(self, email: Email) -> Bool {
+  (any _, rule in @rules { rule.maintainer == email })
+    or any entry in @pattern_rules.all { entry.rule.maintainer == email }
+}
+
 pub fn parse(file: [u8]) -> OwnerList {
   // No maintainer has two spellings, which would get them two reports.
   claim if succeeds {
-    every _, one in result.rules {
-      every _, other in result.rules {
-        one.maintainer == other.maintainer
-          or one.maintainer.lower_ascii() != other.maintainer.lower_ascii()
+    every one: Email {
+      every other: Email {
+        if result.has_maintainer(one) and result.has_maintainer(other) {
+          one == other or one.lower_ascii() != other.lower_ascii()
+        }
       }
     }
   }
@@ -149,6 +212,10 @@ pub fn parse(file: [u8]) -> OwnerList {
     invariant every lowercase, first in first_spellings { lowercase == first.lower_ascii() }
     invariant every _, known in rules {
       first_spellings.get(known.maintainer.lower_ascii()) == known.maintainer
+    }
+
+    invariant every known in with_patterns.all {
+      first_spellings.get(known.rule.maintainer.lower_ascii()) == known.rule.maintainer
     }
 
     if line.is_comment() { continue }
