@@ -105,6 +105,13 @@ fn read_messages(options: Options) -> List<Message> {
 }
 
 fn print_owners(options: Options) {
+  claim if succeeds {
+    any read_inputs(given) returned inputs {
+      given == options
+        and io.printed() == who.listing(inputs.previous, inputs.current, inputs.owner_list).bytes
+    }
+  }
+
   inputs = read_inputs(options)
 
   // Other ways to print would choose their own exit code if the output were lost.
