@@ -67,7 +67,6 @@ fn PatternRules.with_prefix_of(self, path: Str) -> List<Size> {
 
   var found = List<Size>()
   for done, size in @prefix_sizes {
-    invariant every at in found { at < @all.size }
     invariant every at, entry in @all {
       found.has(at)
         == (path.bytes.starts_with(entry.pattern.prefix.bytes)

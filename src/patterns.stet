@@ -141,7 +141,6 @@ proof fn earlier_tails_end_too(
 
   if count < tails.size {
     shorter = tails[..tails.size - 1]
-    prove shorter[..count] == tails[..count]
     prove every middle: Int {
       if ends_at(head, shorter, names, middle) {
         any before in 0..names.size + 1 { ends_at(head, tails[..count], names, before) }
