@@ -85,11 +85,16 @@ These are proved for every input, of a run that doesn't crash or run out of memo
 - Two names are never read as one, unless they differ only by a leading `./` and any slashes after it. (An unescaped CR at the end of a line is its line ending, and no part of a name.) Two runs agree about a name just if their files do.
 - No path or digest has a line break.
 
+**Who wins,** for any owner list once it's been read.
+- Of the rules and patterns that cover a path, the deepest wins, then a plain rule, and then the earliest pattern. Where no pattern covers it, the longest rule wins.
+- A pattern counts at the deepest that its names match the path's, with any number of names for each `**`, and that search always ends. Splitting them into names, and whether one name matches another, are only tested.
+- No pattern is passed over if the path starts with its text before the first star. That it can't cover any other path is only tested.
+
 **The reports,** for any owner list once it's been read.
-- Each rule's path is spelled as a report would spell it. That it's the path on the rule's line is only tested.
-- The rules that are found to cover nothing are just those that cover no output in either run, in the list's order. That each rule's line is looked at, its number, and that a dry run alone prints the warnings are only tested.
+- Each plain rule's path is spelled as a report would spell it. That it's the path on the rule's line is only tested.
+- The plain rules that are found to cover nothing are just those that cover no output in either run, in the list's order. That each rule's line is looked at, its number, and that only a dry run and `--who` print the warnings are only tested.
 - An output whose digest is unchanged is in no report.
-- Each changed, vanished or new output is in exactly one report, once, with the right digests. That's the report of the maintainer with the longest rule for it, or the unowned report if there's no such rule.
+- Each changed, vanished or new output is in exactly one report, once, with the right digests. That's the report of the maintainer whose rule or pattern wins it, or the unowned report if none covers it.
 - No maintainer has two reports, even if the list writes their address in different cases, and no report is empty. The unowned report is a separate one, even if it goes to a maintainer's address.
 - A report's paths are sorted, and the reports are in order of their first paths. The list of what drifted doesn't depend on the order of a digest file's lines.
 
@@ -99,6 +104,11 @@ These are proved for every input, of a run that doesn't crash or run out of memo
 - A message's text is what the `smtp` library writes for that body at the run's time. The proof stops there, and doesn't decode the body again.
 - No two messages from a run have the same identifier, and each has its own as a Message-ID header.
 
+**`--who`.**
+- If it exits with 0, apart from `--help`, it has printed a line for each output in the two files that were named, once each and in order. The line's number is only tested.
+- For each output in a report, that line starts with the address that the report is sent to.
+- It sends nothing and writes no file.
+
 **Sending.**
 - The messages are composed from the three files that were named, and last night's run is the earlier one.
 - They're handed to the mail library in order, each with its own text, sender and recipient. Nothing else is sent.
@@ -106,20 +116,22 @@ These are proved for every input, of a run that doesn't crash or run out of memo
 - None is handed over more than twice. It's only handed over again if the library said that it wasn't sent, and never after a refused login.
 - Apart from `--help`, a real run exits with 0 only if the library says that the relay accepted every one. The proof stops at that library, and doesn't see the socket.
 - A dry run doesn't use the network. Apart from `--help`, it exits with 0 only if the mbox file was saved.
-- After exit code 2, no mail was sent and no mbox file was written.
+- After exit code 2, no mail was sent, no mbox file was written and `--who` printed no lines.
 
-The compiler also checks that composing the messages can't see the clock, random numbers or anything else outside the inputs.
+The compiler also checks that composing the messages can't see the clock, random numbers or anything else outside the inputs, and that finding an owner sees only the path and the owner list.
 
 **Checked at run time:** that `smtp` accepts each report as valid mail. If it didn't, the tool would crash before it sent or saved anything. No test has found such a report.
 
 **Only tested:**
 - That the digest format is what `sha256sum` really prints, and that a name's other unsafe characters are escaped.
 - That `--require-end` changes nothing for files that have their `# end`.
-- The rest of reading the owner list, including that no rule is lost.
+- The rest of reading the owner list, including that no rule or pattern is lost, and which patterns are refused.
+- The warnings about patterns, and their order among the others. They're compared with a model on generated lists, as are `--who` and the mail.
+- That a pattern with many stars is quick.
 - The subject and the introduction, and that an identifier has the run's date and the report's fingerprint.
 - That a message has each header just once, and that its body decodes to the report.
 - What's in the mbox file, and that it's what a real run sends, also after a crash. The whole path from files to mail is compared with a simple model on generated inputs. That also tests that reordering the files' lines changes no byte of the mail. It can if the owner list writes one address in different cases, since the first is used.
 - Which refusals get a second try, and that it's on a new connection. That's compared with a model, on generated replies from a relay.
 - That a good run exits with 0, which failures get 1 or 2, which are the relay's fault or had no answer, what's on standard error and when, and TLS and the login.
 
-It works in memory. Three million outputs that had all drifted took 10 seconds and under 3 GB.
+It works in memory. Three million outputs that had all drifted took 10 seconds and under 3 GB. A million outputs and a thousand patterns like `lib/libssl.so*` take about 2 seconds. Patterns are looked up by their text before the first star, and those that share it are tried one by one. So each pattern like `**/*.pyc` adds about a tenth of a second for a million outputs.
