@@ -1,12 +1,12 @@
 # Notes
 
 ## Open questions
-- **Should the second line of a pattern that's repeated for the same maintainer get a warning?** For now it does, since the earlier line beats it, so it wins no output.
+- **Should a rename from one owner's path to another's be shown as a move?** For now it isn't: it's vanished in one report and new in the other. A move lists both paths in one report, so it would break rules 3 and 10 there.
 
 ## Rules that must always hold
 1. The same two digest files and owner list always yield byte-identical messages.
 2. An output whose digest is unchanged never appears in a report.
-3. Each changed, vanished or new output appears in exactly one report: its maintainer's, or the report of unowned paths.
+3. Each changed, vanished, new or moved output appears in exactly one report: its maintainer's, or the report of unowned paths. That goes for both paths of a move.
 4. A maintainer gets one report of their own from a run, however many of their outputs drifted.
 5. No two messages from one run share an identifier.
 6. A dry run sends nothing, and writes the messages that a real run would send.
@@ -15,9 +15,11 @@
 9. With `--require-end`, a digest file that's cut off anywhere before its only `# end` line never leads to mail.
 10. For every output that drifted, `--who` names the address of the one report that lists it.
 11. An output's owner depends only on its path and the owner list.
-12. A list with no `match:` line gives the same messages and warnings as it did before there were patterns, byte for byte.
+12. A list with no `match:` line gives the same warnings as it did before there were patterns, and on a night with no moves the same messages, byte for byte.
 13. No pattern makes a run hang, however many stars it has.
 14. `--who` sends nothing and writes no file.
+15. A move's old path is only in last night's file, its new path is only in tonight's, and their digests are equal.
+16. A night on which no vanished output shares a digest with a new one gives the same messages as it did before there were moves, byte for byte.
 
 ## Other rules
 - A maintainer with no drift gets no mail, so a quiet night sends nothing.
@@ -38,7 +40,9 @@
 - Every slash divides two names, even if one is empty. So `/bin` has two names, and `*/bin` covers it.
 - A pattern is matched against a path as a report shows it, and each `\\` or `\xNN` there is one character. So `*9` doesn't cover `a\x09`, and `\xc3*` doesn't cover `é`.
 - Addresses are ASCII, with no display name. Those that differ only in case are one maintainer, whose mail goes to the first spelling among the rules and patterns.
-- Each section of a report is sorted by path, and messages are in order of their first path.
+- Each section of a report is sorted by path, and moves by their old path. Messages are in order of their first path, which may be either path of a move.
+- A digest that several vanished outputs have, or several new ones, makes no move, even if they're in different reports. Changed and unchanged outputs with that digest don't matter.
+- Both paths of a move belong in the same report, though different rules may win them. So a rename between a maintainer's path and an unowned one is no move, even if that maintainer is the `unowned:` address.
 - An identifier is the maintainer's address in hex (or `unowned`), the run's date and a fingerprint of the report, at the sender's domain. So if a rerun's report says something else, it has a new identifier and isn't hidden as a copy.
 - A report is never split or shortened, even if it's too large for the relay.
 - A refused message doesn't stop the others. If a new connection can't be made, or fails at the greeting, at TLS or at the login, the run ends at once and the rest aren't tried.
@@ -47,6 +51,7 @@
 - Reports share a connection. One that's refused on a connection that an earlier report has used gets one more try, with the same bytes, on a new one, and only that answer counts. A refused login is never tried again.
 - If a connection is lost between two reports, the mail library opens another without saying so. A report that's refused on that one may get the extra try too.
 - A rule or a pattern that's written on two lines, and covers no output, gets a warning for each.
+- The second line of a pattern that's repeated for the same maintainer gets a warning, since the first beats it, so it wins no output.
 - A run that succeeds prints nothing but the lines of `--who`, and its warnings or a dry run's. A real run checks its settings even if it has no mail to send.
 - `--who` exits with 1 if its reader goes away before its lines are written, as `head` may.
 - A dry run replaces the mbox file whole, with an empty one if nothing drifted, and refuses to replace an input. The file has LF line endings, where SMTP has CR LF, and quotes a line that starts with `From ` as mboxrd does.
