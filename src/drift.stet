@@ -1,7 +1,11 @@
 // Finds the outputs that differ between two runs.
 import ./digests { Run }
 
-pub type Change = changed(was: Text, now: Text) | vanished(was: Text) | new(now: Text)
+pub type Change =
+  | changed(was: Text, now: Text)
+  | vanished(was: Text)
+  | new(now: Text)
+  | moved(to: Text)  // The entry's own path is the old one.
 
 pub data Drift { path: Text, change: Change }
 
@@ -18,6 +22,10 @@ pub spec fn is_accurate(entry: Drift, previous: Run, current: Run) -> Bool {
     :changed(was, now) => before == was and after == now and was != now
     :vanished(was) => before == was and after is none
     :new(now) => before is none and after == now
+    :moved(to) => before is not none
+      and after is none
+      and not previous.digests.has(to)
+      and current.digests.get(to) == before
   }
 }
 
@@ -33,6 +41,7 @@ pub spec fn is_in_path_order(entries: [Drift]) -> Bool {
 // The result is sorted by path, so it doesn't depend on the order in which a job wrote its lines.
 pub fn compare(previous: Run, current: Run) -> List<Drift> {
   claim every entry in result { is_accurate(entry, previous, current) }
+  claim every entry in result { entry.change is not :moved(_) }
   claim result.all_distinct(entry => entry.path)
   claim every path: Text { has_drifted(previous, current, path) == lists(result, path) }
   claim is_in_path_order(result)

@@ -8,6 +8,7 @@ pub spec fn listing_lines(entries: [Drift]) -> List<List<u8>> {
   section_lines("Changed", entries.filter(entry => entry.change is :changed(_, _)))
     + section_lines("Vanished", entries.filter(entry => entry.change is :vanished(_)))
     + section_lines("New", entries.filter(entry => entry.change is :new(_)))
+    + section_lines("Moved", entries.filter(entry => entry.change is :moved(_)))
 }
 
 spec fn section_lines(title: [u8], entries: [Drift]) -> List<List<u8>> {
@@ -20,6 +21,7 @@ pub spec fn entry_lines(entry: Drift) -> List<List<u8>> {
     :changed(was, now) => ["  " + entry.path, "    was " + was, "    now " + now]
     :vanished(was) => ["  " + entry.path, "    was " + was]
     :new(now) => ["  " + entry.path, "    now " + now]
+    :moved(to) => ["  " + entry.path, "    to " + to]
   }
 }
 
@@ -27,7 +29,7 @@ spec fn joined(lines: [[u8]]) -> List<u8> { lines.flat_map(line => line + "\n") 
 
 pub spec fn is_indented(line: [u8]) -> Bool { line.first() == ' ' }
 
-// Neither its path nor a digest has a line ending.
+// None of its paths or digests has a line ending.
 pub spec fn fits_its_lines(entry: Drift) -> Bool {
   every line in entry_lines(entry) { not line.has('\n') }
 }

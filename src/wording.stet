@@ -10,6 +10,7 @@ table Section | title: Str {
   changed     | "Changed"
   vanished    | "Vanished"
   new         | "New"
+  moved       | "Moved"
 }
 
 fn Section.holds(self, entry: Drift) -> Bool {
@@ -17,6 +18,7 @@ fn Section.holds(self, entry: Drift) -> Bool {
     :changed(_, _) => self is :changed
     :vanished(_) => self is :vanished
     :new(_) => self is :new
+    :moved(_) => self is :moved
   }
 }
 
@@ -37,12 +39,13 @@ pub fn body(report: Report, previous_run_at: Moment, run_at: Moment) -> Text {
   add_section(edit text, :changed, report.entries)
   add_section(edit text, :vanished, report.entries)
   add_section(edit text, :new, report.entries)
+  add_section(edit text, :moved, report.entries)
   text
 }
 
 // Split a listing into lines, as its reader does. The indented ones are each output's own lines,
 // once each, and no others. So an odd name can't remove a line or add one. A name that starts with
-// spaces can still look like a digest's line.
+// spaces can still look like the line of a digest or of a move's new path.
 pub proof fn listing_has_just_its_outputs(entries: [Drift]) {
   require every entry in entries { fits_its_lines(entry) }
   claim listing_of(entries).parts('\n') == listing_lines(entries) + [""]
@@ -54,9 +57,11 @@ pub proof fn listing_has_just_its_outputs(entries: [Drift]) {
   changed = entries.filter(entry => entry.change is :changed(_, _))
   vanished = entries.filter(entry => entry.change is :vanished(_))
   added = entries.filter(entry => entry.change is :new(_))
+  moved = entries.filter(entry => entry.change is :moved(_))
   section_indents_its_entries("Changed", changed)
   section_indents_its_entries("Vanished", vanished)
   section_indents_its_entries("New", added)
+  section_indents_its_entries("Moved", moved)
   joined_lines_split_back(listing_lines(entries))
   sections_share_out(entries)
 }
@@ -84,14 +89,15 @@ fn add_section(edit text: Text, section: Section, all: [Drift]) {
   for at, entry in entries {
     invariant text == start + joined(entries[..at].flat_map(entry_lines))
 
-    text.add("  {entry.path}\n{digest_lines(entry.change)}")
+    text.add("  {entry.path}\n{change_lines(entry.change)}")
   }
 }
 
-fn digest_lines(change: Change) -> Text {
+fn change_lines(change: Change) -> Text {
   match change {
     :changed(was, now) => "    was {was}\n    now {now}\n"
     :vanished(was) => "    was {was}\n"
     :new(now) => "    now {now}\n"
+    :moved(to) => "    to {to}\n"
   }
 }

@@ -53,3 +53,33 @@ test "the unowned report says so, and an empty section is left out" {
 
     """
 }
+
+test "moves come last, with both paths and no digest" {
+  report = Report {
+    owner: :maintainer("ann@x.org"),
+    entries: [
+      Drift { path: "a", change: :moved("z") },
+      Drift { path: "b", change: :new("11") },
+      Drift { path: "d", change: :moved("c") },
+    ],
+  }
+
+  expect subject(report, tonight) == "Your outputs drifted on 2027-01-07: 1 new, 2 moved"
+  expect body(report, tonight - 24h, tonight) == """
+    These outputs of yours differ between two nightly runs.
+
+    Previous run: 2027-01-06T02:00:00Z
+    This run:     2027-01-07T02:00:00Z
+
+    New (1):
+      b
+        now 11
+
+    Moved (2):
+      a
+        to z
+      d
+        to c
+
+    """
+}

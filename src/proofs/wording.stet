@@ -30,7 +30,8 @@ proof fn sections_share_out(entries: [Drift]) {
   claim is_permutation(
     entries.filter(entry => entry.change is :changed(_, _)).flat_map(entry_lines)
       + entries.filter(entry => entry.change is :vanished(_)).flat_map(entry_lines)
-      + entries.filter(entry => entry.change is :new(_)).flat_map(entry_lines),
+      + entries.filter(entry => entry.change is :new(_)).flat_map(entry_lines)
+      + entries.filter(entry => entry.change is :moved(_)).flat_map(entry_lines),
     entries.flat_map(entry_lines),
   )
 }
