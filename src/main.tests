@@ -280,34 +280,71 @@ fn listing(outputs: Map<Name, Digest>) -> List<Text> {
   outputs.map((name, digest) => "{digest.name}  {name.path}\n")
 }
 
-// Works out the slow way what each report lists, by the start of its subject and its
-// recipient.
+// Names the report that an output belongs in, by the start of its subject and its recipient.
+fn model_report(name: Name, rules: Map<Name, Maintainer>) -> Text {
+  var report = "Unowned release@x.org"
+  for rule in Name.all {
+    if rules.get(rule) is some(maintainer) and "{name.path}/".starts_with("{rule.path}/") {
+      report = "Your {maintainer.name}@x.org"
+    }
+  }
+
+  report
+}
+
+// The old and the new name of each move, in order of the old.
+fn model_moves(
+  before: Map<Name, Digest>,
+  after: Map<Name, Digest>,
+  rules: Map<Name, Maintainer>,
+) -> List<(Name, Name)> {
+  Digest.all
+    .filter_map(digest => {
+      [from] =
+        Name.all.filter(name => before.get(name) == digest and not after.has(name)) else return none
+      [to] =
+        Name.all.filter(name => after.get(name) == digest and not before.has(name)) else return none
+      if model_report(from, rules) == model_report(to, rules) { (from, to) } else { none }
+    })
+    .sorted_by(((from, _)) => from.path)
+}
+
+// Works out the slow way what each report lists.
 fn model(
   before: Map<Name, Digest>,
   after: Map<Name, Digest>,
   rules: Map<Name, Maintainer>,
 ) -> Map<Text, List<Text>> {
+  moved = model_moves(before, after, rules)
   var listed = Map<Text, List<Text>>()
   for (was_there, is_there) in [(true, true), (true, false), (false, true)] {
     for name in Name.all {
       if before.has(name) != was_there or after.has(name) != is_there { continue }
       if before.get(name) == after.get(name) { continue }
+      if moved.any(((from, to)) => name == from or name == to) { continue }
 
-      var report = "Unowned release@x.org"
-      for rule in Name.all {
-        if rules.get(rule) is some(maintainer) and "{name.path}/".starts_with("{rule.path}/") {
-          report = "Your {maintainer.name}@x.org"
-        }
-      }
-
-      edit lines = listed.get_or_insert(report, [])
+      edit lines = listed.get_or_insert(model_report(name, rules), [])
       lines.push("  {name.path}")
       if before.get(name) is some(digest) { lines.push("    was {digest.name}") }
       if after.get(name) is some(digest) { lines.push("    now {digest.name}") }
     }
   }
 
+  for (from, to) in moved {
+    listed.get_or_insert(model_report(from, rules), [])
+      .append(["  {from.path}", "    to {to.path}"])
+  }
+
   listed
+}
+
+// The path on a report's line, which is an entry's own or the new one of a move.
+fn path_on(line: Str) -> Text? {
+  if line.starts_with("  ") and line[2] != ' ' {
+    line[2..]
+  } else {
+    try line.strip_prefix("    to ")
+  }
 }
 
 fn warning(line_number: Int, list: Str = "owners") -> Text {
@@ -363,7 +400,7 @@ test "the mail matches a simple model, in whatever order the lines come" (
 
     // The messages are in order of their first paths.
     expect listed
-      .map((_, report) => report.filter(line => line[2] != ' ').min() else "")
+      .map((_, report) => report.filter_map(line => path_on(line)).min() else "")
       .is_sorted()
     expect saved.all(message => header(message, "Subject").ends_with(":{counts_in(message)}"))
 
@@ -758,9 +795,7 @@ test "--who and its warnings match a model, and it names the one report that lis
     var reported = List<(Text, Text)>()
     for message in saved_messages() {
       for line in message.lines() {
-        if line.starts_with("  ") and line[2] != ' ' {
-          reported.push((line[2..], header(message, "To")))
-        }
+        if path_on(line) is some(path) { reported.push((path, header(message, "To"))) }
       }
     }
 

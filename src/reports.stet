@@ -1,6 +1,7 @@
 // Groups what drifted into one report for each owner.
 import ./digests { Run }
 import ./drift { Drift, has_drifted, is_accurate, is_in_path_order, lists }
+import ./moves
 import ./owners { Owner, OwnerList }
 
 pub data Report { owner: Owner, entries: List<Drift> }
@@ -31,18 +32,27 @@ pub fn group(previous: Run, current: Run, owner_list: OwnerList) -> List<Report>
 
   // A report is sorted by path, and the reports are in order of their first paths.
   claim every report in result { is_in_path_order(report.entries) }
-  claim every at in 1..result.size { result[at - 1].entries[0].path < result[at].entries[0].path }
+  claim every at in 1..result.size { first_path(result[at - 1]) < first_path(result[at]) }
 
-  drifted = drift.compare(previous, current)
+  drifted = moves.merge(drift.compare(previous, current), owner_list)
   by_owner = drifted.group_by(entry => owner_list.owner_of(entry.path))
   prove every owner, entries in by_owner { is_in_path_order(entries) } by {
     filter_keeps_order(drifted, entry => owner_list.owner_of(entry.path) == owner)
   }
 
-  // `group_by` gives this order already, but none of its claims says so.
   var found = by_owner.map((owner, entries) => Report { owner, entries })
-  found.sort_by(report => report.entries[0].path[..])
+  found.sort_by(report => first_path(report))
   found
+}
+
+// A move's new path may come before every entry's own.
+fn first_path(report: Report) -> Text {
+  var first = report.entries[0].path[..]
+  for entry in report.entries {
+    if entry.change is :moved(to) and to < first { first = to }
+  }
+
+  first
 }
 
 proof fn filter_keeps_order(entries: [Drift], keep: fn(Drift) -> Bool) {

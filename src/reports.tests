@@ -27,3 +27,9 @@ test "paths go byte by byte, and reports by their first path, whatever kind of c
     (:maintainer("ann@x.org"), ["c/Z", "c/z", "c/é"]),
   ]
 }
+
+test "either path of a move can put its report first" {
+  (from, to) = each(("a/1", "c/9"), ("c/9", "a/1"))
+  reports = grouped("11  b\n22  c/1\n33  {from}\n", "33  {to}\n")
+  expect reports.map(report => report.0) == [:maintainer("ann@x.org"), :maintainer("bob@x.org")]
+}
