@@ -1,4 +1,5 @@
 // These tests run the real main on a simulated machine.
+import codec
 import extra/mbox
 import server/scenarios {
   CommandResult, checkpoint, mail_relay_address, set_peer, start_command, wait,
@@ -800,5 +801,197 @@ test "--who and its warnings match a model, and it names the one report that lis
     }
 
     expect reported.sorted() == drifted
+  })
+}
+
+// The mbox entry for a report to this address at example.org, on the night after `last_night`.
+fn mbox_entry(name: Str, counts: Str, fingerprint: Str, sections: Str) -> Text {
+  (outputs, owner, introduction) = if name == "release" {
+    ("Unowned", "unowned", "differ between two nightly runs, and have no maintainer")
+  } else {
+    ("Your", codec.hex("{name}@example.org"), "of yours differ between two nightly runs")
+  }
+
+  """
+    From nightly@example.org Thu Jan  7 02:00:00 2027
+    Date: Thu, 07 Jan 2027 02:00:00 +0000
+    From: nightly@example.org
+    To: {name}@example.org
+    Subject: {outputs} outputs drifted on 2027-01-07: {counts}
+    Message-ID: <{owner}.2027-01-07.{fingerprint}@example.org>
+    Auto-Submitted: auto-generated
+    MIME-Version: 1.0
+    Content-Type: text/plain; charset=us-ascii
+    Content-Transfer-Encoding: 7bit
+
+    These outputs {introduction}.
+
+    Previous run: 2027-01-06T02:00:00Z
+    This run:     2027-01-07T02:00:00Z
+
+    {sections}
+
+
+    """
+}
+
+// A dry run saves just these entries, and a real run sends their messages.
+fn expect_mail(old_listing: Str, new_listing: Str, rules: Str, entries: [Text]) {
+  with_tool(() => {
+    write_inputs(old_listing, new_listing)
+    write_file("owners", "from: nightly@example.org\nunowned: release@example.org\n{rules}")
+    expect run_command(dry_run) == CommandResult {} and read_file("out") == entries.join("")
+
+    since = checkpoint()
+    expect run_command(real_run) == CommandResult {} and received(since) == saved_messages()
+  })
+}
+
+test "a report that has only a move is still sent" with scenarios {
+  sections = """
+    Moved (1):
+      include/12/any
+        to include/13/any
+    """
+  expect_mail("aa  include/12/any\n", "aa  include/13/any\n", "include ann@example.org\n", [
+    mbox_entry("ann", "1 moved", "37f7d065d80b73c6", sections),
+  ])
+}
+
+test "moves come last, in order of their old paths, and are counted only as moves" with scenarios {
+  sections = """
+    Changed (1):
+      lib/a.so
+        was 01
+        now 11
+
+    Vanished (1):
+      lib/gone
+        was 04
+
+    Moved (2):
+      lib/old/b
+        to lib/new/z
+      lib/old/c
+        to lib/new/a
+    """
+  expect_mail(
+    "01  lib/a.so\n02  lib/old/b\n03  lib/old/c\n04  lib/gone\n",
+    "11  lib/a.so\n03  lib/new/a\n02  lib/new/z\n",
+    "lib ann@example.org\n",
+    [mbox_entry("ann", "1 changed, 1 vanished, 2 moved", "7b3c12b03a7fc7f6", sections)],
+  )
+}
+
+test "outputs that share a digest stay as vanished and new" with scenarios {
+  sections = """
+    Vanished (3):
+      lib/a/empty
+        was 00
+      lib/b/empty
+        was 00
+      lib/one
+        was 0a
+
+    New (3):
+      lib/c/empty
+        now 00
+      lib/one-1
+        now 0a
+      lib/one-2
+        now 0a
+
+    Moved (1):
+      lib/x
+        to lib/y
+    """
+  expect_mail(
+    "00  lib/a/empty\n00  lib/b/empty\n0a  lib/one\n0b  lib/x\n",
+    "00  lib/c/empty\n0a  lib/one-1\n0a  lib/one-2\n0B  ./lib/y\n",
+    "lib ann@example.org\n",
+    [mbox_entry("ann", "3 vanished, 3 new, 1 moved", "4deeff1099d91b22", sections)],
+  )
+}
+
+test "a path that's in both files is never part of a move" with scenarios {
+  sections = """
+    Changed (1):
+      lib/app.log
+        was aa
+        now cc
+
+    New (1):
+      lib/app.log.1
+        now aa
+
+    Moved (1):
+      lib/twin
+        to lib/twin2
+    """
+  expect_mail(
+    "aa  lib/app.log\nbb  lib/kept\nbb  lib/twin\n",
+    "cc  lib/app.log\naa  lib/app.log.1\nbb  lib/kept\nbb  lib/twin2\n",
+    "lib ann@example.org\n",
+    [mbox_entry("ann", "1 changed, 1 new, 1 moved", "60b32bb715419cef", sections)],
+  )
+}
+
+test "a pattern's outputs and unowned ones move too, and a new path can put a message first"
+    with scenarios {
+  expect_mail(
+    "aa  lib/libssl.so.3.1\nbb  bin/tool\ncc  stray\n",
+    "aa  lib/libssl.so.3.2\ndd  bin/tool\ncc  a stray\n",
+    "match: lib/libssl.so* ann@example.org\nbin bob@example.org\n",
+    [
+      mbox_entry("release", "1 moved", "2a38ed4dd78c350a", "Moved (1):\n  stray\n    to a stray"),
+      mbox_entry(
+        "bob",
+        "1 changed",
+        "e774d2b6fe006225",
+        "Changed (1):\n  bin/tool\n    was bb\n    now dd",
+      ),
+      mbox_entry(
+        "ann",
+        "1 moved",
+        "8f6a47003cf03eae",
+        "Moved (1):\n  lib/libssl.so.3.1\n    to lib/libssl.so.3.2",
+      ),
+    ],
+  )
+}
+
+test "--who lists both paths of a move" with scenarios {
+  with_tool(() => {
+    write_inputs("aa  include/12/any\n", "aa  include/13/any\n")
+    write_file("owners", "{addresses}include ann@x.org\n")
+    expect run_command(who_run)
+      == CommandResult { stdout: "ann@x.org\t3\tinclude/12/any\nann@x.org\t3\tinclude/13/any\n" }
+  })
+}
+
+test "each of two maintainers hears of a rename from one's folder to the other's" with scenarios {
+  with_tool(() => {
+    write_inputs("aa  bin/a\n", "aa  lib/a\n")
+    expect run_command(dry_run) == CommandResult {}
+    expect saved_messages().map(message => (header(message, "To"), header(message, "Subject"))) == [
+      ("ann@x.org", "Your outputs drifted on 2027-01-07: 1 vanished"),
+      ("bob@x.org", "Your outputs drifted on 2027-01-07: 1 new"),
+    ]
+  })
+}
+
+test "a move's paths are escaped as any path is, and a subject can count all four kinds"
+    with scenarios {
+  with_tool(() => {
+    write_inputs(
+      "11  bin/a\n22  bin/b\naa  bin/tab\t\nbb  lib/b\n",
+      "33  bin/a\n44  bin/c\n" + `\aa  bin/two\nlines\\` + "\nbb  lib/b\n",
+    )
+    expect run_command(dry_run) == CommandResult {}
+    [message] = saved_messages() else panic("expected one message")
+    expect header(message, "Subject")
+      == "Your outputs drifted on 2027-01-07: 1 changed, 1 vanished, 1 new, 1 moved"
+    expect message.lines().last_items(3)
+      == ["Moved (1):", `  bin/tab\x09`, `    to bin/two\x0alines\\`]
   })
 }
