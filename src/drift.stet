@@ -29,7 +29,20 @@ pub spec fn is_accurate(entry: Drift, previous: Run, current: Run) -> Bool {
   }
 }
 
-pub spec fn lists(entries: [Drift], path: Text) -> Bool { entries.any(entry => entry.path == path) }
+// A move names both of its paths.
+pub spec fn names(entry: Drift, path: Text) -> Bool {
+  entry.path == path or entry.change is :moved(to) and to == path
+}
+
+pub spec fn lists(entries: [Drift], path: Text) -> Bool { entries.any(entry => names(entry, path)) }
+
+pub spec fn repeats_no_path(entries: [Drift]) -> Bool {
+  entries.all_distinct(entry => entry.path) and every one in entries {
+    every other in entries {
+      if one.change is :moved(to) and names(other, to) { other == one }
+    }
+  }
+}
 
 // Each path comes before the next, byte by byte.
 pub spec fn is_in_path_order(entries: [Drift]) -> Bool {

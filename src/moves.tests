@@ -1,21 +1,14 @@
-import ./digests
-
 // Bob also gets the unowned report. Ann has a rule and a pattern.
 const rules = "from: n@x.org\nunowned: bob@x.org\na ann@x.org\nb bob@x.org\nmatch: c* ANN@x.org\n"
 
-fn drifted_between(previous: Str, current: Str) -> List<Drift> {
-  drift.compare(
-    digests.parse("# time: 2027-01-06T02:00:00Z\n{previous}"),
-    digests.parse("# time: 2027-01-07T02:00:00Z\n{current}"),
-  )
-}
+fn run_of(listing: Str) -> Run { digests.parse("# time: 2027-01-07T02:00:00Z\n{listing}") }
 
 fn merged(previous: Str, current: Str) -> List<Drift> {
-  merge(drifted_between(previous, current), owners.parse(rules))
+  compare(run_of(previous), run_of(current), owners.parse(rules))
 }
 
 fn expect_no_move(previous: Str, current: Str) {
-  expect merged(previous, current) == drifted_between(previous, current)
+  expect merged(previous, current) == drift.compare(run_of(previous), run_of(current))
 }
 
 test "a move stands in for two entries, at its old path" {

@@ -1,6 +1,6 @@
 // Groups what drifted into one report for each owner.
 import ./digests { Run }
-import ./drift { Drift, has_drifted, is_accurate, is_in_path_order, lists }
+import ./drift { Drift, has_drifted, is_accurate, is_in_path_order, lists, repeats_no_path }
 import ./moves
 import ./owners { Owner, OwnerList }
 
@@ -21,32 +21,110 @@ pub fn group(previous: Run, current: Run, owner_list: OwnerList) -> List<Report>
   }
 
   claim every report in result {
-    every entry in report.entries { owner_list.owner_of(entry.path) == report.owner }
+    every entry in report.entries {
+      owner_list.owner_of(entry.path) == report.owner
+        and if entry.change is :moved(to) { owner_list.owner_of(to) == report.owner }
+    }
   }
 
   claim result.all_distinct(report => report.owner)
-  claim every report in result { report.entries.all_distinct(entry => entry.path) }
+  claim every report in result { repeats_no_path(report.entries) }
+
+  // No move is a guess, and each rename is shown as one unless its paths have different owners.
+  claim every report in result {
+    every entry in report.entries {
+      if entry.change is :moved(to) { moves.is_renamed(previous, current, entry.path, to) }
+    }
+  }
+
+  claim every from: Text {
+    every to: Text {
+      if moves.is_renamed(previous, current, from, to)
+          and owner_list.owner_of(from) == owner_list.owner_of(to) {
+        result.any(report => report.entries.has(Drift { path: from, change: :moved(to) }))
+      }
+    }
+  }
 
   // Nobody gets a report with nothing in it.
   claim every report in result { report.entries.size > 0 }
 
   // A report is sorted by path, and the reports are in order of their first paths.
   claim every report in result { is_in_path_order(report.entries) }
-  claim every at in 1..result.size { first_path(result[at - 1]) < first_path(result[at]) }
+  claim every at in 1..result.size { starts_before(result[at - 1], result[at]) }
 
-  drifted = moves.merge(drift.compare(previous, current), owner_list)
+  drifted = moves.compare(previous, current, owner_list)
   by_owner = drifted.group_by(entry => owner_list.owner_of(entry.path))
   prove every owner, entries in by_owner { is_in_path_order(entries) } by {
     filter_keeps_order(drifted, entry => owner_list.owner_of(entry.path) == owner)
   }
 
+  prove every _, entries in by_owner {
+    every entry in entries { drifted.has(entry) }
+  }
+
+  prove every _, entries in by_owner { repeats_no_path(entries) }
   var found = by_owner.map((owner, entries) => Report { owner, entries })
-  found.sort_by(report => first_path(report))
+  prove every entry in drifted { found.any(report => report.entries.has(entry)) }
+  prove every report in found {
+    every entry in report.entries { drifted.has(entry) }
+  }
+
+  prove every report in found {
+    every entry in report.entries { owner_list.owner_of(entry.path) == report.owner }
+  }
+
+  prove found.all_distinct(report => report.owner)
+  prove share_no_path(found)
+  sort_by_first_path(edit found)
+  prove every report in found {
+    every entry in report.entries { drifted.has(entry) }
+  }
+
+  prove every entry in drifted { found.any(report => report.entries.has(entry)) }
   found
+}
+
+spec fn share_no_path(reports: [Report]) -> Bool {
+  every one in reports {
+    every other in reports {
+      every path: Text {
+        if lists(one.entries, path) and lists(other.entries, path) { one.owner == other.owner }
+      }
+    }
+  }
+}
+
+// One of its paths comes before all of the other's.
+spec fn starts_before(one: Report, other: Report) -> Bool {
+  any first: Text {
+    lists(one.entries, first) and every path: Text {
+      if lists(other.entries, path) { first < path }
+    }
+  }
+}
+
+fn sort_by_first_path(edit reports: List<Report>) {
+  proved require reports.all_distinct(report => report.owner) and share_no_path(reports)
+  proved require every report in reports {
+    report.entries.size > 0 and is_in_path_order(report.entries)
+  }
+
+  claim is_permutation(reports, old reports) and reports.all_distinct(report => report.owner)
+  claim every at in 1..reports.size { starts_before(reports[at - 1], reports[at]) }
+
+  reports.sort_by(report => first_path(report))
 }
 
 // A move's new path may come before every entry's own.
 fn first_path(report: Report) -> Text {
+  claim lists(report.entries, result)
+  claim if is_in_path_order(report.entries) {
+    every path: Text {
+      if lists(report.entries, path) { result <= path }
+    }
+  }
+
   var first = report.entries[0].path[..]
   for entry in report.entries {
     if entry.change is :moved(to) and to < first { first = to }

@@ -1,5 +1,6 @@
 // Lists who owns each output, for --who.
 import ./digests { Run }
+import ./drift
 import ./messages
 import ./owners { OwnerList }
 import ./reports
@@ -17,11 +18,13 @@ pub fn listing(previous: Run, current: Run, owner_list: OwnerList) -> Text uses 
 pub proof fn names_each_reports_address(previous: Run, current: Run, owner_list: OwnerList) {
   claim if messages.compose(previous, current, owner_list) returns batch {
     every at, report in reports.group(previous, current, owner_list) {
-      every entry in report.entries {
-        all_paths(previous, current).has(entry.path)
-          and if line_for(entry.path, owner_list) returns line {
-            line.bytes.starts_with(batch[at].recipient.bytes + "\t")
-          }
+      every path: Text {
+        if drift.lists(report.entries, path) {
+          all_paths(previous, current).has(path)
+            and if line_for(path, owner_list) returns line {
+              line.bytes.starts_with(batch[at].recipient.bytes + "\t")
+            }
+        }
       }
     }
   }

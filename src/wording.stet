@@ -40,6 +40,12 @@ pub fn body(report: Report, previous_run_at: Moment, run_at: Moment) -> Text {
   add_section(edit text, :vanished, report.entries)
   add_section(edit text, :new, report.entries)
   add_section(edit text, :moved, report.entries)
+  proof sections_join(
+    section_lines("Changed", report.entries.filter(entry => entry.change is :changed(_, _))),
+    section_lines("Vanished", report.entries.filter(entry => entry.change is :vanished(_))),
+    section_lines("New", report.entries.filter(entry => entry.change is :new(_))),
+    section_lines("Moved", report.entries.filter(entry => entry.change is :moved(_))),
+  )
   text
 }
 
@@ -63,6 +69,19 @@ pub proof fn listing_has_just_its_outputs(entries: [Drift]) {
   section_indents_its_entries("New", added)
   section_indents_its_entries("Moved", moved)
   joined_lines_split_back(listing_lines(entries))
+  sections_join(
+    section_lines("Changed", changed),
+    section_lines("Vanished", vanished),
+    section_lines("New", added),
+    section_lines("Moved", moved),
+  )
+  prove listing_lines(entries).filter(is_indented)
+    == changed.flat_map(entry_lines)
+      + vanished.flat_map(entry_lines)
+      + added.flat_map(entry_lines)
+      + moved.flat_map(entry_lines)
+  prove listing_of(entries).parts('\n').filter(is_indented)
+    == listing_lines(entries).filter(is_indented)
   sections_share_out(entries)
 }
 

@@ -35,3 +35,9 @@ proof fn sections_share_out(entries: [Drift]) {
     entries.flat_map(entry_lines),
   )
 }
+
+proof fn sections_join(a: [List<u8>], b: [List<u8>], c: [List<u8>], d: [List<u8>]) {
+  claim joined(a + b + c + d) == joined(a) + joined(b) + joined(c) + joined(d)
+  claim (a + b + c + d).filter(is_indented)
+    == a.filter(is_indented) + b.filter(is_indented) + c.filter(is_indented) + d.filter(is_indented)
+}
