@@ -6,6 +6,7 @@ import sha256
 import smtp
 import time
 import ./digests { Run }
+import ./drift { Drift }
 import ./owners { Email, Owner, OwnerList }
 import ./reports { Report }
 import ./wording
@@ -73,6 +74,12 @@ pub fn compose(previous: Run, current: Run, owner_list: OwnerList) -> List<Messa
   // report.
   claim every report in expected {
     every entry in report.entries { wording.fits_its_lines(entry) }
+  }
+
+  prove every report in expected {
+    every entry in report.entries { wording.fits_its_lines(entry) }
+  } by {
+    accurate_entries_fit(report.entries, previous, current)
   }
 
   reports.group(previous, current, owner_list)

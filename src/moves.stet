@@ -46,6 +46,17 @@ pub fn compare(previous: Run, current: Run, owner_list: OwnerList) -> List<Drift
 
   var drifted = drift.compare(previous, current)
   destinations = find_destinations(drifted, owner_list)
+  prove every from: Text {
+    every to: Text {
+      if is_renamed(previous, current, from, to)
+          and owner_list.owner_of(from) == owner_list.owner_of(to) {
+        previous.digests.get(from) is some(digest)
+          and drifted.has(Drift { path: from, change: :vanished(digest) })
+          and destinations.get(digest) == to
+      }
+    }
+  }
+
   drifted.retain(entry => not (entry.change is :new(now) and destinations.has(now)))
   for edit entry in drifted {
     if entry.change is :vanished(was) and destinations.get(was) is some(to) {
