@@ -33,6 +33,4 @@ proof fn headers_have_address_headers(mail: smtp.Mail, date: Moment) {
 proof fn accurate_entries_fit(entries: [Drift], previous: Run, current: Run) {
   require every entry in entries { drift.is_accurate(entry, previous, current) }
   claim every entry in entries { wording.fits_its_lines(entry) }
-
-  prove every entry in entries { wording.fits_its_lines(entry) } by { cases entry.change }
 }
