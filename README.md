@@ -1,6 +1,6 @@
 # driftmail
 
-Compares tonight's digests of a build's outputs with last night's, and mails each maintainer one report of theirs that changed, vanished or are new. Everything in a message comes from the three input files, so a rerun sends identical mail.
+Compares tonight's digests of a build's outputs with last night's, and mails each maintainer one report of theirs that changed, vanished, are new or moved. Everything in a message comes from the three input files, so a rerun sends identical mail.
 
 Build it with `stet release -o out/driftmail`, and keep the files in out/ together.
 
@@ -28,7 +28,7 @@ Build it with `stet release -o out/driftmail`, and keep the files in out/ togeth
 
 **A digest file** is what `sha256sum` or one of its siblings prints, with one `# time:` line that gives the run's time in RFC 3339. That's the date of the mail, so have a rerun keep it. On the first night, use a file with just an earlier time and `# end` as last night's.
 
-**With `--require-end`,** the last line that isn't blank must be exactly `# end` in both digest files, or the run exits with 2. So have your job write that line only if recording succeeded. Without the option, `# end` is an ordinary comment, and a file that was cut between two lines can't be told from a whole one. Its missing outputs are then mailed as vanished, or as new if it's last night's, with exit code 0.
+**With `--require-end`,** the last line that isn't blank must be exactly `# end` in both digest files, or the run exits with 2. So have your job write that line only if recording succeeded. Without the option, `# end` is an ordinary comment, and a file that was cut between two lines can't be told from a whole one. Its missing outputs are then mailed as vanished, or as new if it's last night's, with exit code 0. One may even pass for half of a move.
 
 **The owner list** names the sender, the address for the report of unowned paths, and a maintainer for each file or folder. A path with spaces goes in quotes. In both files, a line that starts with `#` is a comment.
 
@@ -48,6 +48,17 @@ Slashes divide it into names. `*` stands for any characters within one name, or 
 A pattern that covers some outputs but wins none, in either file, gets `the pattern wins no output` instead. A plain rule never gets that one.
 
 Warnings change neither the mbox file nor the exit code. A real run prints none, since a folder may not be built yet.
+
+## Renamed outputs
+A vanished output and a new one with the same digest are shown as one move, in a report's last section. The subject counts it only as a move, as in `1 changed, 1 moved`.
+
+    Moved (1):
+      include/12/any
+        to include/13/any
+
+A path that's in both digest files is never part of a move, so a copy is just new. In two cases, renamed outputs stay as vanished and new:
+- **Several vanished outputs, or several new ones, have that digest,** as empty files do. They count whoever owns them, but changed and unchanged outputs don't.
+- **The two paths have different owners,** or just one is unowned. Each is then in its own report.
 
 ## See who owns what
     ../out/driftmail last-night tonight owners --who
@@ -94,19 +105,20 @@ These are proved for every input, of a run that doesn't crash or run out of memo
 - Each plain rule's path is spelled as a report would spell it. That it's the path on the rule's line is only tested.
 - The plain rules that are found to cover nothing are just those that cover no output in either run, in the list's order. That each rule's line is looked at, its number, and that only a dry run and `--who` print the warnings are only tested.
 - An output whose digest is unchanged is in no report.
-- Each changed, vanished or new output is in exactly one report, once, with the right digests. That's the report of the maintainer whose rule or pattern wins it, or the unowned report if none covers it.
+- Each changed, vanished or new output is in exactly one report, once, with the right digests. That's the report of the maintainer whose rule or pattern wins it, or the unowned report if none covers it. A move counts as listing both of its paths.
+- A move's old path is only in last night's run, its new path is only in tonight's, and their digests are equal. No other vanished or new output has that digest. Each such pair is shown as a move, unless its paths have different owners.
 - No maintainer has two reports, even if the list writes their address in different cases, and no report is empty. The unowned report is a separate one, even if it goes to a maintainer's address.
-- A report's paths are sorted, and the reports are in order of their first paths. The list of what drifted doesn't depend on the order of a digest file's lines.
+- A report is sorted by path, with each move at its old one. The reports are in order of their first paths, counting both of a move's. The list of what drifted doesn't depend on the order of a digest file's lines.
 
 **The messages.**
 - Each report becomes one message, in that order, from the sender to its owner alone.
-- A body is an introduction that's written without seeing the outputs, and then just its report's outputs and digests, each once, in order and under the right heading. src/report_format.stet has those lines.
+- A body is an introduction that's written without seeing the outputs, and then just its report's outputs, with their digests or a move's new path, each once, in order and under the right heading. src/report_format.stet has those lines.
 - A message's text is what the `smtp` library writes for that body at the run's time. The proof stops there, and doesn't decode the body again.
 - No two messages from a run have the same identifier, and each has its own as a Message-ID header.
 
 **`--who`.**
 - If it exits with 0, apart from `--help`, it has printed a line for each output in the two files that were named, once each and in order. The line's number is only tested.
-- For each output in a report, that line starts with the address that the report is sent to.
+- For each output in a report, including both paths of a move, that line starts with the address that the report is sent to.
 - It sends nothing and writes no file.
 
 **Sending.**
@@ -134,4 +146,4 @@ The compiler also checks that composing the messages can't see the clock, random
 - Which refusals get a second try, and that it's on a new connection. That's compared with a model, on generated replies from a relay.
 - That a good run exits with 0, which failures get 1 or 2, which are the relay's fault or had no answer, what's on standard error and when, and TLS and the login.
 
-It works in memory. Three million outputs that had all drifted took 10 seconds and under 3 GB. A million outputs and a thousand patterns like `lib/libssl.so*` take about 2 seconds. Patterns are looked up by their text before the first star, and those that share it are tried one by one. So each pattern like `**/*.pyc` adds about a tenth of a second for a million outputs.
+It works in memory. Three million outputs that had all drifted took 10 to 15 seconds and under 3 GB, and a million moves take about 4 seconds. A million outputs and a thousand patterns like `lib/libssl.so*` take about 2 seconds. Patterns are looked up by their text before the first star, and those that share it are tried one by one. So each pattern like `**/*.pyc` adds about a tenth of a second for a million outputs.
