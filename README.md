@@ -87,63 +87,71 @@ The reports share a connection. Since a relay may limit the messages on one, a r
 | 2 | An input, an option or a setting is wrong. Nothing was sent or written. |
 
 ## What's proved and what's tested
-These are proved for every input, of a run that doesn't crash or run out of memory. The proofs take Stet's libraries at their word.
+The rules below are proved for every input, as long as the run doesn't crash or run out of memory. The proofs take Stet's libraries at their word.
+
+They share one gap: **reading the owner list is only tested.** So the proofs about owners, senders and recipients hold for the list as it was read. They wouldn't notice a line that was lost or misread.
 
 **Reading a digest file.** src/digest_format.stet has the format that these are about.
-- Apart from `--require-end`, a file is accepted if it's well formed, and refused otherwise. The run's time is the one in the file.
-- No line is lost, and no output is made up. A file that was cut short between two lines is still well formed.
-- With `--require-end`, mail is only sent if both files end with `# end`. A file that's cut off anywhere before its only `# end` line is refused.
-- Two names are never read as one, unless they differ only by a leading `./` and any slashes after it. (An unescaped CR at the end of a line is its line ending, and no part of a name.) Two runs agree about a name just if their files do.
+- A well-formed file is accepted, unless `--require-end` refuses it. Any other file is refused.
+- The run's time is the one in the file. No line is lost, and no output is made up.
+- With `--require-end`, mail is only sent if both files end with `# end`. A file that's cut off anywhere before its only `# end` line is refused. Without the option, one that's cut between two lines passes.
+- Two names are never read as one, unless they differ only by a leading `./` and any slashes after it. An unescaped CR at the end of a line is no part of the name.
+- An output counts as drifted exactly when the two files disagree about it.
 - No path or digest has a line break.
 
-**Who wins,** for any owner list once it's been read.
-- Of the rules and patterns that cover a path, the deepest wins, then a plain rule, and then the earliest pattern. Where no pattern covers it, the longest rule wins.
-- A pattern counts at the deepest that its names match the path's, with any number of names for each `**`, and that search always ends. Splitting them into names, and whether one name matches another, are only tested.
-- No pattern is passed over if the path starts with its text before the first star. That it can't cover any other path is only tested.
+**Who owns an output.**
+- Of the rules and patterns that cover its path, the deepest wins. In a tie a plain rule wins, or else the earliest pattern. If none covers it, it's unowned.
+- A pattern counts at the deepest that it matches, and the search for that always ends. The matching itself is only partly proved. How `**` skips names is proved, but splitting at slashes and matching `*` within a name are only tested.
+- To save time, a pattern is only tried on paths that start with its text before the first star. It's tried on all of those. That it could match no other is only tested.
+- Each plain rule's path is spelled as a report would spell it.
+- The search for plain rules that cover no output finds exactly those. Printing their warnings is only tested.
 
-**The reports,** for any owner list once it's been read.
-- Each plain rule's path is spelled as a report would spell it. That it's the path on the rule's line is only tested.
-- The plain rules that are found to cover nothing are just those that cover no output in either run, in the list's order. That each rule's line is looked at, its number, and that only a dry run and `--who` print the warnings are only tested.
+**The reports.**
 - An output whose digest is unchanged is in no report.
-- Each changed, vanished or new output is in exactly one report, once, with the right digests. That's the report of the maintainer whose rule or pattern wins it, or the unowned report if none covers it. A move counts as listing both of its paths.
-- A move's old path is only in last night's run, its new path is only in tonight's, and their digests are equal. No other vanished or new output has that digest. Each such pair is shown as a move, unless its paths have different owners.
-- No maintainer has two reports, even if the list writes their address in different cases, and no report is empty. The unowned report is a separate one, even if it goes to a maintainer's address.
-- A report is sorted by path, with each move at its old one. The reports are in order of their first paths, counting both of a move's. The list of what drifted doesn't depend on the order of a digest file's lines.
+- Each changed, vanished or new output is listed once, with the right digests, in its owner's report or else the unowned one. A move lists both of its paths.
+- A move's old path is only in last night's file, its new path is only in tonight's, and their digests are equal. No other vanished or new output has that digest.
+- Each such pair is shown as a move, unless its paths have different owners.
+- No report is empty, and no maintainer has two, even if the list writes their address in different cases. The unowned report is a separate one, even if it goes to a maintainer's address.
+- A report is sorted by path, with each move at its old one. The reports are in order of their first paths, counting both of a move's.
+- What's found to have drifted doesn't depend on the order of a digest file's lines.
 
 **The messages.**
-- Each report becomes one message, in that order, from the sender to its owner alone.
-- A body is an introduction that's written without seeing the outputs, and then just its report's outputs, with their digests or a move's new path, each once, in order and under the right heading. src/report_format.stet has those lines.
-- A message's text is what the `smtp` library writes for that body at the run's time. The proof stops there, and doesn't decode the body again.
-- No two messages from a run have the same identifier, and each has its own as a Message-ID header.
+- They're composed from the three files that were named, and last night's run is the earlier one.
+- Each report becomes one message, in order, from the sender to its owner alone.
+- After its introduction, a body has just its report's outputs, each once, in order and under the right heading. src/report_format.stet has those lines.
+- A message is what the `smtp` library writes for that body, dated at the run's time. That it decodes back to the body is only tested.
+- No two messages from a run have the same Message-ID.
 
 **`--who`.**
-- If it exits with 0, apart from `--help`, it has printed a line for each output in the two files that were named, once each and in order. The line's number is only tested.
-- For each output in a report, including both paths of a move, that line starts with the address that the report is sent to.
+- If it exits with 0, apart from `--help`, it has printed one line for each output in the two files, in order. The number of the winning line is only tested.
+- For each output in a report, including both paths of a move, its line starts with the address that the report is sent to.
 - It sends nothing and writes no file.
 
-**Sending.**
-- The messages are composed from the three files that were named, and last night's run is the earlier one.
-- They're handed to the mail library in order, each with its own text, sender and recipient. Nothing else is sent.
-- The rest are tried after a failure, unless it's judged to be the relay's fault, or it's the third in a row that's judged to have had no answer. After either of those, the run stops.
-- None is handed over more than twice. It's only handed over again if the library said that it wasn't sent, and never after a refused login.
-- Apart from `--help`, a real run exits with 0 only if the library says that the relay accepted every one. The proof stops at that library, and doesn't see the socket.
-- A dry run doesn't use the network. Apart from `--help`, it exits with 0 only if the mbox file was saved.
+**Sending and saving.**
+- The messages are handed to the mail library in order, each with its own text, sender and recipient. Nothing else is sent.
+- A run stops early exactly when the relay itself has failed, or three reports in a row have had no answer. Which failures count as those is only tested. Today a 530 ("login required") for even one address counts as the relay's failure, so the rest aren't tried.
+- No message is handed over more than twice. It only gets a second try if the library said that it wasn't sent, and never after a refused login.
+- Apart from `--help`, a real run exits with 0 only if the library says that the relay accepted every message.
+- A dry run doesn't use the network. Apart from `--help`, it exits with 0 only if the mbox file was saved. What's in that file is only tested.
 - After exit code 2, no mail was sent, no mbox file was written and `--who` printed no lines.
 
 The compiler also checks that composing the messages can't see the clock, random numbers or anything else outside the inputs, and that finding an owner sees only the path and the owner list.
 
 **Checked at run time:** that `smtp` accepts each report as valid mail. If it didn't, the tool would crash before it sent or saved anything. No test has found such a report.
 
-**Only tested:**
+**Also only tested:**
 - That the digest format is what `sha256sum` really prints, and that a name's other unsafe characters are escaped.
 - That `--require-end` changes nothing for files that have their `# end`.
-- The rest of reading the owner list, including that no rule or pattern is lost, and which patterns are refused.
-- The warnings about patterns, and their order among the others. They're compared with a model on generated lists, as are `--who` and the mail.
-- That a pattern with many stars is quick.
-- The subject and the introduction, and that an identifier has the run's date and the report's fingerprint.
-- That a message has each header just once, and that its body decodes to the report.
-- What's in the mbox file, and that it's what a real run sends, also after a crash. The whole path from files to mail is compared with a simple model on generated inputs. That also tests that reordering the files' lines changes no byte of the mail. It can if the owner list writes one address in different cases, since the first is used.
-- Which refusals get a second try, and that it's on a new connection. That's compared with a model, on generated replies from a relay.
-- That a good run exits with 0, which failures get 1 or 2, which are the relay's fault or had no answer, what's on standard error and when, and TLS and the login.
+- The warnings about patterns, and that a pattern with many stars is quick.
+- The subject with its counts, the introduction, that a message has each header just once, and that an identifier has the run's date and the report's fingerprint.
+- That a dry run saves what a real run sends, and that a rerun after a crash sends the same.
+- That reordering the files' lines changes no byte of the mail. It can if the owner list writes one address in different cases, since the first is used.
+- Which refusals get a second try, and that it's on a new connection.
+- That a good run exits with 0, which failures get 1 or 2, what's on standard error and when, and TLS and the login.
 
-It works in memory. Three million outputs that had all drifted took 10 to 15 seconds and under 3 GB, and a million moves take about 4 seconds. A million outputs and a thousand patterns like `lib/libssl.so*` take about 2 seconds. Patterns are looked up by their text before the first star, and those that share it are tried one by one. So each pattern like `**/*.pyc` adds about a tenth of a second for a million outputs.
+The mail, `--who`, the warnings and the second tries are each compared with a simple model, on generated inputs.
+
+## Speed
+It works in memory. Three million outputs that had all drifted took 10 to 15 seconds and under 3 GB, and a million moves take about 4 seconds. A million outputs and a thousand patterns like `lib/libssl.so*` take about 2 seconds.
+
+Patterns that share their text before the first star are tried one by one. In a dry run of a million outputs, each pattern like `**/*.pyc` adds about 0.15 seconds if nothing drifted, 0.3 if all of them changed, and 0.7 if all of them moved.
