@@ -36,3 +36,26 @@ Three gaps that the owner has settled are as documented: a digest file that's cu
 - A million moves with one, 20,000 and 200,000 maintainers (under 5 s each), patterns with a thousand stars, and README.md's example.
 
 Not tried: a relay that stays silent until the time limits, and TLS on port 465.
+
+## 2027-01-07, second review, at 86e5afa
+One new bug, in sending. The code hasn't changed since the review above, so its three bugs are still open.
+
+### Bug
+**4. With a relay that allows a client one connection at a time, one bad address keeps all the later maintainers from their mail, on every rerun.**
+- Input: last night's file has no outputs, and tonight's has `01  a` to `05  e`. Those belong to ann, bob, cy, di and ed at example.org, and the run has `--no-tls`. The relay answers Bob's `RCPT` with `550 5.1.1 no such user`. It takes 2 ms over a `QUIT`, and counts a connection as open until it answers that. While one is open, it greets another with `421 4.7.0 too many connections`.
+- Right answer: the other four get their reports, Bob is named with his 550, and the exit code is 1. NOTES.md says "A refused message doesn't stop the others". It also lets a run end at a failed greeting, but here the relay is healthy, and only turns the tool away because the tool's own last connection is still open. Python's smtplib, making the same second try, delivered all four in 20 runs of 20.
+- What it did: only Ann got hers, in 20 runs of 20, and STARTTLS made no difference. The second connection arrived before the first one's `QUIT` was answered. It printed `bob@example.org: not sent: the relay answered 421 4.7.0 too many connections`, and named the other three as not tried. The 550 was never shown, so nothing says that the address is wrong. With no delay at `QUIT`, 1 run in 20 stopped.
+- A limit on messages does the same. If that relay takes every address, but answers a connection's third `MAIL` with 451, only Ann and Bob get theirs. The ticket "Mend four ways…" asks that all five arrive, with exit code 0.
+
+### For the owner to decide
+- **Should a report get a second try if a used connection dies before any of its text has gone?** Only a refusal gets one, as the ticket asked, and so the same people can miss their mail on every rerun. A relay that hangs up at a connection's third `RCPT` or `DATA` always kept out Cy, of the five above. One that goes silent after each message that it accepts kept out every second maintainer, at five minutes each. That run never gives up, since each acceptance starts the count again, so 100 maintainers would take over four hours. Each lost report was named as "not sent", with exit code 1, so a second try couldn't make a copy.
+
+### Tried, with no other bug found
+- What the last review left out. A relay that's silent at each step, from the greeting to `QUIT`, with the real time limits: the longest run gave up after 30 minutes. Also answers just inside and outside the limits, a reply that never ends, and a 38 MB report read slowly or not at all.
+- TLS on port 465, TLS 1.2, IPv6, a certificate for another host, a relay that asks for the client's, and a reply slipped in after `STARTTLS`. Relays with only `HELO` or `AUTH LOGIN`, with no `RSET`, or with odd codes after the final dot.
+- Every Unicode code point in a name, through a dry run and a relay, and then copied from the report into rules and patterns. 687 odd addresses, as sender and as maintainer.
+- 200,000 warnings or failures, with standard error read late. Standard error full or closed. Mistyped options, none of which sent mail. Leap seconds and fractions of a second.
+- Tonight's file rewritten or replaced during 600 runs with `--require-end`, and 100 dry runs with a kill aimed at the save. None gave mixed or partial mail.
+- With the release build: README.md's example, Debian's package lists (91,399 files, 1,918 moves) against a separate model of moves, and a digest file of 2.2 GB (35 s and 10 GB).
+
+Not tried: a real mail server, since every relay here was a script. As the issue asked, I didn't check what README.md calls proved.
