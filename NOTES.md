@@ -1,7 +1,7 @@
 # Notes
 
 ## Open questions
-- **Should a rename from one owner's path to another's be shown as a move?** For now it isn't: it's vanished in one report and new in the other. A move lists both paths in one report, so it would break rules 3 and 10 there.
+None.
 
 ## Rules that must always hold
 1. The same two digest files and owner list always yield byte-identical messages.
