@@ -49,6 +49,31 @@ test "a relay that takes two messages on a connection gets all five" with scenar
   }
 }
 
+// Bob's address is refused on the shared connection, and again on his own.
+fn refusing_bob(step: Step, code: Int) -> List<Reply> {
+  [:accept, :refuse(step, code), :refuse(step, code)]
+}
+
+fn expect_all_but_bobs(reports: [Text], code: Int) {
+  stderr = "driftmail: bob@x.org: not sent: the relay answered {code} no\n"
+  expect run_command(real_run) == CommandResult { exit_code: 1, stderr }
+  expect FakeRelay.received() == reports[..1] + reports[2..]
+}
+
+test "a bad address stops nobody else, on a relay that allows one connection at a time"
+    with scenarios, FakeRelay = Relay { script: refusing_bob(:recipient, 550), lingers: 2ms } {
+  with_reports(reports => expect_all_but_bobs(reports, 550))
+}
+
+test "a relay that allows one connection at a time, and two messages on it, gets all five"
+    with scenarios,
+      FakeRelay = Relay { limit: 2, over_limit: :refuse(:sender, 451), lingers: 2ms } {
+  with_reports(reports => {
+    expect run_command(real_run) == CommandResult {}
+    expect FakeRelay.received() == reports
+  })
+}
+
 test "a refusal that the library has tried on a new connection isn't tried a third time"
     with scenarios,
       FakeRelay = Relay { script: [:accept, :refuse(:sender, 421), :refuse(:sender, 421)] } {

@@ -17,17 +17,30 @@ pub data Relay {
   limit: Int? = none,        // how many tries a connection may have
   over_limit: Reply = :accept,
   ignores_reset: Bool = false,  // it never answers RSET, which comes between two messages
-  tries: List<Int> = [],        // the number of each try's connection, from 1
+  lingers: Duration = 0s,  // how long it still counts a connection as open, once that has ended
+  busy_until: Moment = Moment.epoch(),  // until then, it greets a connection with 421
+  turned_away: Int = 0,  // how many it has greeted so
+  tries: List<Int> = [],        // each try's connection, from 1, of those admitted
   kept: List<Text> = [],        // each text that arrived whole and wasn't refused
 }
 
 pub shared port FakeRelay = Relay {
+  admit,
+  end_connection,
   begin_try,
   answers_reset,
   keep,
   connection_of_each_try,
+  connections_turned_away,
   received,
 }
+
+pub fn Relay.admit(edit self, now: Moment) -> Bool {
+  if now < @busy_until { @turned_away += 1 }
+  now >= @busy_until
+}
+
+pub fn Relay.end_connection(edit self, now: Moment) { @busy_until = now + @lingers }
 
 pub fn Relay.begin_try(edit self, connection: Int) -> Reply {
   @tries.push(connection)
@@ -44,6 +57,8 @@ pub fn Relay.keep(edit self, text: Text) { @kept.push(text) }
 
 pub fn Relay.connection_of_each_try(self) -> List<Int> { @tries }
 
+pub fn Relay.connections_turned_away(self) -> Int { @turned_away }
+
 pub fn Relay.received(self) -> List<Text> { @kept }
 
 // It takes one connection at a time, so a client has to close one before it opens the next.
@@ -51,8 +66,14 @@ pub fn serve() {
   listener = net.listen("127.0.0.1", 2525) catch e { panic("can't listen: {e}") }
   var connection = 0
   while listener.next_client() is :ok(client) {
+    if not FakeRelay.admit(Clock.now()) {
+      client.add("421 too many connections\r\n") catch _ {}  // The client has gone.
+      continue
+    }
+
     connection += 1
     talk(client, connection) catch _ {}  // The client has gone.
+    FakeRelay.end_connection(Clock.now())
   }
 }
 

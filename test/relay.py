@@ -7,6 +7,7 @@ import socketserver
 import ssl
 import subprocess
 import threading
+import time
 from pathlib import Path
 
 PROGRAM = os.environ["PROGRAM"]
@@ -30,6 +31,15 @@ class Relay(socketserver.StreamRequestHandler):
         self.connection.sendall(text.encode() + b"\r\n")
 
     def handle(self):
+        # It talks on one connection at a time. A second waits its turn, or is turned away.
+        if not self.server.turn.acquire(blocking=not self.server.turns_away):
+            return self.reply("421 too many connections")
+        try:
+            self.talk()
+        finally:
+            self.server.turn.release()
+
+    def talk(self):
         relay = self.server
         taken = 0
         self.reply("220 ready")
@@ -61,19 +71,30 @@ class Relay(socketserver.StreamRequestHandler):
                 if taken == relay.hang_up_after:
                     return
             elif line == "QUIT":
+                time.sleep(0.002)
                 return
             else:
                 self.reply("250 ok")
 
 
 socketserver.TCPServer.allow_reuse_address = True
-relay = socketserver.TCPServer(("127.0.0.1", PORT), Relay)
+relay = socketserver.ThreadingTCPServer(("127.0.0.1", PORT), Relay)
+relay.turn = threading.Lock()
 threading.Thread(target=relay.serve_forever, daemon=True).start()
 
 
 def run(
-    *options, has_tls=False, unknown_user=None, limit=None, hang_up_after=None, logins=9, **settings
+    *options,
+    has_tls=False,
+    unknown_user=None,
+    limit=None,
+    hang_up_after=None,
+    logins=9,
+    turns_away=False,
+    **settings,
 ):
+    with relay.turn:  # The last run's connection has to end first.
+        relay.turns_away = turns_away
     relay.limit, relay.hang_up_after, relay.logins_left = limit, hang_up_after, logins
     relay.has_tls, relay.unknown_user, relay.received, relay.logins = has_tls, unknown_user, [], []
     done = subprocess.run(
@@ -104,6 +125,12 @@ assert relay.received == [ann, bob, unowned]
 refusal = "driftmail: bob@x.org: not sent: the relay answered 550 5.1.1 no such user"
 assert run("--no-tls", unknown_user="bob@x.org") == (1, [refusal])
 assert relay.received == [ann, unowned]
+
+# Nor does a relay that turns a new connection away until it has finished with the last.
+assert run("--no-tls", unknown_user="bob@x.org", turns_away=True) == (1, [refusal])
+assert relay.received == [ann, unowned]
+assert run("--no-tls", limit=2, turns_away=True) == (0, [])
+assert relay.received == [ann, bob, unowned]
 
 login = {"SMTP_LOGIN": "job:secret@127.0.0.1"}
 trust = {"SSL_CERT_FILE": "cert.pem"}
