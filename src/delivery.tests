@@ -74,6 +74,42 @@ test "a relay that allows one connection at a time, and two messages on it, gets
   })
 }
 
+test "a connection that the library opens by itself waits for a busy relay too" with scenarios {
+  over_limit = each(Reply.refuse(:sender, 421), :hang_up(:sender))
+  with FakeRelay = Relay { limit: 1, over_limit, lingers: 4s } {
+    with_reports(reports => {
+      expect run_command(real_run) == CommandResult {}
+      expect FakeRelay.received() == reports
+    })
+  }
+}
+
+// What's printed if the relay turns away this report's connection for good.
+fn turned_away_at(at: Int) -> Text {
+  "driftmail: {names[at]}@x.org: not sent: the relay answered 421 too many connections\n"
+    + names[at + 1..].map(name => "driftmail: {name}@x.org: not sent: not tried\n").join("")
+}
+
+test "a relay that stays busy is tried for five seconds, with pauses, and then the run ends"
+    with scenarios, FakeRelay = Relay { script: refusing_bob(:recipient, 550), lingers: 1h } {
+  with_reports(_ => {
+    process = start_command(real_run)
+    wait(4_900ms)
+    expect process.stderr() == ""
+    wait(300ms)
+    expect process.exit_code() == 1 and process.stderr() == turned_away_at(1)
+    expect 5 <= FakeRelay.connections_turned_away() <= 20
+  })
+}
+
+test "a relay that turns away the run's first connection is tried only once"
+    with scenarios, FakeRelay = Relay { busy_until: Clock.now() + 1000h } {
+  with_reports(_ => {
+    expect run_command(real_run) == CommandResult { exit_code: 1, stderr: turned_away_at(0) }
+    expect FakeRelay.connections_turned_away() == 1
+  })
+}
+
 test "a refusal that the library has tried on a new connection isn't tried a third time"
     with scenarios,
       FakeRelay = Relay { script: [:accept, :refuse(:sender, 421), :refuse(:sender, 421)] } {
@@ -175,6 +211,18 @@ test "whatever the relay does, each report gets the tries that the rules give it
   moves: [Move; 10],
 ) with scenarios, FakeRelay = Relay { script: moves.map(move => move.reply) } {
   with_reports(reports => expect_modeled_run(reports, moves))
+}
+
+type Milliseconds = Int where 0 <= it <= 4_900
+
+test "however long the relay stays busy after a connection, up to five seconds, no report suffers" (
+  moves: [Move; 10],
+  ms: Milliseconds,
+) with scenarios {
+  lingers = each(Duration.from_ms(ms), 4_900ms)
+  with FakeRelay = Relay { script: moves.map(move => move.reply), lingers } {
+    with_reports(reports => expect_modeled_run(reports, moves))
+  }
 }
 
 test "only three unanswered reports in a row end the run, in whatever order replies come"
