@@ -11,7 +11,7 @@ None.
 5. No two messages from one run share an identifier.
 6. A dry run sends nothing, and writes the messages that a real run would send.
 7. A run never ends in success unless the relay accepted every report.
-8. No run sends a report again that the relay accepted or may have accepted.
+8. No run sends a report again that the relay accepted or may have accepted, or tries a refused login again.
 9. With `--require-end`, a digest file that's cut off anywhere before its only `# end` line never leads to mail.
 10. For every output that drifted, `--who` names the address of the one report that lists it.
 11. An output's owner depends only on its path and the owner list.
@@ -45,10 +45,11 @@ None.
 - Both paths of a move belong in the same report, though different rules may win them. So a rename between a maintainer's path and an unowned one is no move, even if that maintainer is the `unowned:` address.
 - An identifier is the maintainer's address in hex (or `unowned`), the run's date and a fingerprint of the report, at the sender's domain. So if a rerun's report says something else, it has a new identifier and isn't hidden as a copy.
 - A report is never split or shortened, even if it's too large for the relay.
-- A refused message doesn't stop the others. If a new connection can't be made, or fails at the greeting, at TLS or at the login, the run ends at once and the rest aren't tried.
+- A refused message doesn't stop the others. If a new connection can't be made, or fails at the greeting, at TLS or at the login, the run ends at once and the rest aren't tried. The one exception is the wait after a 421 that README.md gives.
+- That wait's five seconds start at the first 421, and afresh for each connection that's needed. Its pauses double from 10 ms to half a second. If a connection fails in another way during it, the run ends at once.
 - A run also gives up once three reports in a row have ended without an answer, whether the relay went silent or hung up. An acceptance or a refusal starts the count again, and a reply that makes no sense counts as none. Each wait for an answer is up to 5 minutes, or 10 for a report's last.
 - Each failed report is named once on standard error, as soon as it has failed. Those that are given up are named as not tried.
-- Reports share a connection. One that's refused on a connection that an earlier report has used gets one more try, with the same bytes, on a new one, and only that answer counts. A refused login is never tried again.
+- Reports share a connection. One that's refused on a connection that an earlier report has used gets one more try, with the same bytes, on a new one, and only that answer counts.
 - If a connection is lost between two reports, the mail library opens another without saying so. A report that's refused on that one may get the extra try too.
 - A rule or a pattern that's written on two lines, and covers no output, gets a warning for each.
 - The second line of a pattern that's repeated for the same maintainer gets a warning, since the first beats it, so it wins no output.

@@ -80,6 +80,8 @@ TLS is required, and `SMTP_LOGIN` is optional. `SSL_CERT_FILE` can name your own
 
 The reports share a connection. Since a relay may limit the messages on one, a report that's refused on a used connection gets one more try on a new one. A run gives up once three reports in a row have had no answer.
 
+A relay may also allow just one connection at a time. So if any connection but the run's first is greeted with 421, the tool keeps connecting, with pauses, for about five seconds. That uses up none of the report's tries. If the relay still turns it away, the run ends.
+
 | Exit code | Meaning |
 |-|-|
 | 0 | The relay accepted every report, or the mbox file or the lines of `--who` were written. |
@@ -130,7 +132,7 @@ They share one gap: **reading the owner list is only tested.** So the proofs abo
 **Sending and saving.**
 - The messages are handed to the mail library in order, each with its own text, sender and recipient. Nothing else is sent.
 - A run stops early exactly when the relay itself has failed, or three reports in a row have had no answer. Which failures count as those is only tested. Today a 530 ("login required") for even one address counts as the relay's failure, so the rest aren't tried.
-- No message is handed over more than twice. It only gets a second try if the library said that it wasn't sent, and never after a refused login.
+- No message gets more than two tries, not counting connections that are greeted with 421. It's only handed over again if the library said that it wasn't sent, and never after a refused login.
 - Apart from `--help`, a real run exits with 0 only if the library says that the relay accepted every message.
 - A dry run doesn't use the network. Apart from `--help`, it exits with 0 only if the mbox file was saved. What's in that file is only tested.
 - After exit code 2, no mail was sent, no mbox file was written and `--who` printed no lines.
@@ -147,6 +149,7 @@ The compiler also checks that composing the messages can't see the clock, random
 - That a dry run saves what a real run sends, and that a rerun after a crash sends the same.
 - That reordering the files' lines changes no byte of the mail. It can if the owner list writes one address in different cases, since the first is used.
 - Which refusals get a second try, and that it's on a new connection.
+- The wait for a relay that greets with 421, and that it ends.
 - That a good run exits with 0, which failures get 1 or 2, what's on standard error and when, and TLS and the login.
 
 The mail, `--who`, the warnings and the second tries are each compared with a simple model, on generated inputs.

@@ -1,4 +1,5 @@
 // Hands finished messages to an mbox file or an SMTP relay.
+import tasks
 import extra/mbox
 import server/mail
 import ./messages { Message }
@@ -34,6 +35,15 @@ const closing_code = 421
 fn Refusal.is_from_new_connection(self) -> Bool {
   @stage is :greeting | :hello | :tls | :sign_in or @stage is :sender and @code == closing_code
 }
+
+// The relay won't take a connection just now, so it has seen nothing of the message.
+fn Setback.is_turned_away(self) -> Bool {
+  @refusal == Refusal { stage: :greeting, code: closing_code }
+}
+
+// The connection that a message's turn starts on: the run's first, a later one that's still to be
+// opened, or one that an earlier message has used.
+type Connection = first | new | used
 
 // Each unanswered message can cost minutes, so the run ends after this many in a row.
 const max_unanswered = 3
@@ -73,7 +83,7 @@ pub fn send_all(relay: mail.Relay, batch: [Message], complain: fn(Str)) -> Bool 
   claim before deliver(_, _, _) { not is_hopeless() }
   claim deliver.calls.size == batch.size or is_hopeless()
 
-  var session = mail.new_session(relay, mail.Options {}), is_connection_used = false
+  var session = mail.new_session(relay, mail.Options {}), connection = Connection.first
   var is_all_accepted = true, unanswered_in_a_row = 0
   for at, message in batch {
     invariant deliver.calls.size == at and 0 <= unanswered_in_a_row < max_unanswered
@@ -83,15 +93,16 @@ pub fn send_all(relay: mail.Relay, batch: [Message], complain: fn(Str)) -> Bool 
         and went_unanswered(deliver.calls[at - 1])
         and went_unanswered(deliver.calls[at - 2]))
 
-    setback = deliver(edit session, message, is_connection_used) else {
-      is_connection_used = true
+    setback = deliver(edit session, message, connection) else {
+      connection = :used
       unanswered_in_a_row = 0
       continue
     }
 
     complain("{message.recipient}: {setback.description}")
     is_all_accepted = false
-    is_connection_used = setback.refusal is some(refusal) and refusal.code != closing_code
+    is_still_open = setback.refusal is some(refusal) and refusal.code != closing_code
+    connection = if is_still_open { :used } else { :new }
     unanswered_in_a_row = if setback.refusal is none { unanswered_in_a_row + 1 } else { 0 }
 
     // Trying a wrong password once for each maintainer could lock the account.
@@ -105,39 +116,70 @@ pub fn send_all(relay: mail.Relay, batch: [Message], complain: fn(Str)) -> Bool 
   is_all_accepted
 }
 
+// How long to keep connecting to a relay that turns us away, and the pauses between, which double.
+const patience = 5s
+const first_pause = 10ms
+const longest_pause = 500ms
+
+spec fn is_try(call: CallOf<send>) -> Bool {
+  not (call.result is some(some(setback)) and setback.is_turned_away())
+}
+
+// The library has said each time that the message wasn't sent, and never that the login failed.
+spec fn is_safe_to_send_again() -> Bool {
+  mail.Session.send_raw never failed
+    and every mail.Session.send_raw(_, _, _, _, _) returned earlier {
+      earlier is :rejected(receipt) | :retry(receipt) and receipt.stage is not :sign_in
+    }
+}
+
 // Returns none if the message was accepted. A relay may limit the messages on one connection, and
 // its code doesn't say when that's the reason. So any refusal on a used connection gets one more
 // try, on a new one.
-fn deliver(edit session: mail.Session, message: Message, is_connection_used: Bool) -> Setback? {
+fn deliver(edit session: mail.Session, message: Message, connection: Connection) -> Setback? {
   claim before send(_, sent) { sent == message }
-  claim send.calls.size <= if is_connection_used { 2 } else { 1 }
+  claim send.calls.count(call => is_try(call)) <= if connection is :used { 2 } else { 1 }
+  claim if connection is :first { send.calls.size <= 1 }
   claim never uses network except [send, mail.Session.close]
 
   // Only the last answer counts.
-  claim (result is none) == last send returned _
+  claim last send returned outcome and outcome == result
 
   // A message that the relay accepted, or may have, is never sent again. Nor is a password that it
   // refused.
-  claim before mail.Session.send_raw(_, _, _, _, _) {
-    mail.Session.send_raw never failed
-      and every mail.Session.send_raw(_, _, _, _, _) returned earlier {
-        earlier is :rejected(receipt) | :retry(receipt) and receipt.stage is not :sign_in
-      }
-  }
+  claim before mail.Session.send_raw(_, _, _, _, _) { is_safe_to_send_again() }
 
-  send(edit session, message) catch setback {
-    refusal = setback.refusal else return setback
-    if not is_connection_used or refusal.is_from_new_connection() { return setback }
+  var setback = try send(edit session, message)
+  if connection is :first { return setback }
+  if connection is :used
+      and setback.refusal is some(refusal)
+      and not refusal.is_from_new_connection() {
     session.close()
-    send(edit session, message) catch second { return second }
+    setback = try send(edit session, message)
   }
 
-  none
+  // A relay that allows one connection at a time may not have finished with our last.
+  deadline = Clock.monotonic() + patience
+  var pause = first_pause
+  while setback.is_turned_away() {
+    invariant if setback.is_turned_away() { is_safe_to_send_again() }
+    invariant send.calls.count(call => is_try(call))
+        + (if setback.is_turned_away() { 1 } else { 0 })
+      <= if connection is :used { 2 } else { 1 }
+
+    time_left = deadline - Clock.monotonic()
+    if time_left <= 0s or tasks.sleep(min(pause, time_left)) is not :woke { break }
+    pause = min(pause * 2, longest_pause)
+    setback = try send(edit session, message)
+  }
+
+  setback
 }
 
-// This sends the text that a dry run would save, so the library adds no date or identifier.
-fn send(edit session: mail.Session, message: Message) {
-  claim if succeeds { mail.Session.send_raw returned :accepted(_) }
+// Returns none if the message was accepted. It sends the text that a dry run would save, so the
+// library adds no date or identifier.
+fn send(edit session: mail.Session, message: Message) -> Setback? {
+  claim if result is none { mail.Session.send_raw returned :accepted(_) }
 
   // It's one mail, from the sender to the recipient alone, which the library mustn't alter.
   claim mail.Session.send_raw.calls.size <= 1
@@ -164,14 +206,13 @@ fn send(edit session: mail.Session, message: Message) {
       body.write(message.text)
     },
   ) catch e {
-    fail Setback { description: "not sent: {e}", refusal: none, is_relays_fault: false }
+    return Setback { description: "not sent: {e}", refusal: none, is_relays_fault: false }
   }
 
   match sent {
-    :accepted(_) => {}
-    :outcome_unknown(receipt) | :partly_accepted(receipt) =>
-      fail setback_of(receipt, may_be_sent: true)
-    :rejected(receipt) | :retry(receipt) => fail setback_of(receipt, may_be_sent: false)
+    :accepted(_) => none
+    :outcome_unknown(receipt) | :partly_accepted(receipt) => setback_of(receipt, may_be_sent: true)
+    :rejected(receipt) | :retry(receipt) => setback_of(receipt, may_be_sent: false)
   }
 }
 

@@ -20,8 +20,8 @@ pub data Relay {
   lingers: Duration = 0s,  // how long it still counts a connection as open, once that has ended
   busy_until: Moment = Moment.epoch(),  // until then, it greets a connection with 421
   turned_away: Int = 0,  // how many it has greeted so
-  tries: List<Int> = [],        // each try's connection, from 1, of those admitted
-  kept: List<Text> = [],        // each text that arrived whole and wasn't refused
+  tries: List<Int> = [],  // each try's connection, from 1, of those admitted
+  kept: List<Text> = [],  // each text that arrived whole and wasn't refused
 }
 
 pub shared port FakeRelay = Relay {
