@@ -65,6 +65,11 @@ test "a bad address stops nobody else, on a relay that allows one connection at 
   with_reports(reports => expect_all_but_bobs(reports, 550))
 }
 
+test "a 530 for one address stops nobody else"
+    with scenarios, FakeRelay = Relay { script: refusing_bob(:recipient, 530) } {
+  with_reports(reports => expect_all_but_bobs(reports, 530))
+}
+
 test "a relay that allows one connection at a time, and two messages on it, gets all five"
     with scenarios,
       FakeRelay = Relay { limit: 2, over_limit: :refuse(:sender, 451), lingers: 2ms } {
