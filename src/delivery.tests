@@ -70,6 +70,14 @@ test "a 530 for one address stops nobody else"
   with_reports(reports => expect_all_but_bobs(reports, 530))
 }
 
+test "no refusal of one report's address or text stops the others, whatever its code"
+    with scenarios {
+  code = each(400..600)
+  with FakeRelay = Relay { script: refusing_bob(each(Step.recipient, :data, :end_of_data), code) } {
+    with_reports(reports => expect_all_but_bobs(reports, code))
+  }
+}
+
 test "a relay that allows one connection at a time, and two messages on it, gets all five"
     with scenarios,
       FakeRelay = Relay { limit: 2, over_limit: :refuse(:sender, 451), lingers: 2ms } {
@@ -159,6 +167,7 @@ test "silence between two reports counts as one unanswered report"
 table Move       | reply: Reply               | words: Str {
   accept         | :accept                    | ""
   defer_sender   | :refuse(:sender, 451)      | "not sent: the relay answered 451 no"
+  demand_login   | :refuse(:sender, 530)      | "not sent: the relay answered 530 no"
   reject_address | :refuse(:recipient, 550)   | "not sent: the relay answered 550 no"
   shut_down      | :refuse(:recipient, 421)   | "not sent: the relay answered 421 no"
   ask_for_login  | :refuse(:recipient, 530)   | "not sent: the relay answered 530 no"
@@ -198,7 +207,7 @@ fn model(reports: [Text], moves: [Move]) -> Expected {
 
     unanswered.push(move.reply is :hang_up(_) | :go_silent(_))
     if move is :shut_down or unanswered[at] { connection += 1 }
-    has_given_up = move is :ask_for_login or unanswered.last_items(3) == [true, true, true]
+    has_given_up = move is :demand_login or unanswered.last_items(3) == [true, true, true]
   }
 
   expected
