@@ -45,7 +45,8 @@ None.
 - Both paths of a move belong in the same report, though different rules may win them. So a rename between a maintainer's path and an unowned one is no move, even if that maintainer is the `unowned:` address.
 - An identifier is the maintainer's address in hex (or `unowned`), the run's date and a fingerprint of the report, at the sender's domain. So if a rerun's report says something else, it has a new identifier and isn't hidden as a copy.
 - A report is never split or shortened, even if it's too large for the relay.
-- A refused message doesn't stop the others. If a new connection can't be made, or fails at the greeting, at TLS or at the login, the run ends at once and the rest aren't tried. The one exception is the wait after a 421 that README.md gives.
+- A refused message doesn't stop the others, unless its last try had a 530 ("login required") for the sender. A 530 for the address or the text counts as a 550 does.
+- If a new connection can't be made, or fails at the greeting, at TLS or at the login, the run ends at once and the rest aren't tried. The one exception is the wait after a 421 that README.md gives.
 - That wait's five seconds start at the first 421, and afresh for each connection that's needed. Its pauses double from 10 ms to half a second. If a connection fails in another way during it, the run ends at once.
 - A run also gives up once three reports in a row have ended without an answer, whether the relay went silent or hung up. An acceptance or a refusal starts the count again, and a reply that makes no sense counts as none. Each wait for an answer is up to 5 minutes, or 10 for a report's last.
 - Each failed report is named once on standard error, as soon as it has failed. Those that are given up are named as not tried.

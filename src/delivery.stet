@@ -233,7 +233,9 @@ fn setback_of(receipt: mail.Receipt, may_be_sent: Bool) -> Setback {
   Setback {
     description: "{outcome}: {reason}",
     refusal: if is_refused { Refusal { stage: receipt.stage, code: receipt.code } } else { none },
-    // A used connection that has gone silent says nothing of how a new one would fare.
-    is_relays_fault: receipt.is_server_fault and receipt.stage is not :reset,
+    // A used connection that has gone silent says nothing of how a new one would fare. And the
+    // library blames the relay for any 530, which after the sender may be about this message alone.
+    is_relays_fault: receipt.is_server_fault
+      and receipt.stage is not :reset | :recipients | :data | :body | :end_of_data,
   }
 }
