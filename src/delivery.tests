@@ -49,6 +49,16 @@ test "a relay that takes two messages on a connection gets all five" with scenar
   }
 }
 
+test "a relay that hangs up at a connection's third RCPT or DATA gets all five" with scenarios {
+  with FakeRelay = Relay { limit: 2, over_limit: :hang_up(each(Step.recipient, :data)) } {
+    with_reports(reports => {
+      expect run_command(real_run) == CommandResult {}
+      expect FakeRelay.received() == reports
+      expect FakeRelay.connection_of_each_try() == [1, 1, 1, 2, 2, 2, 3]
+    })
+  }
+}
+
 // Bob's address is refused on the shared connection, and again on his own.
 fn refusing_bob(step: Step, code: Int) -> List<Reply> {
   [:accept, :refuse(step, code), :refuse(step, code)]
