@@ -59,6 +59,35 @@ test "a relay that hangs up at a connection's third RCPT or DATA gets all five" 
   }
 }
 
+// Each way to leave a try without an answer, while it's certain that the report hasn't gone.
+fn each_early_break() -> Reply {
+  step = each(Step.sender, :recipient, :data)
+  each(Reply.hang_up(step), :go_silent(step), :talk_nonsense(step))
+}
+
+test "however a used connection breaks off before a report's text, a new one brings it"
+    with scenarios, FakeRelay = Relay { limit: 1, over_limit: each_early_break() } {
+  with_reports(reports => {
+    expect run_command(real_run) == CommandResult {}
+    expect FakeRelay.received() == reports
+    expect FakeRelay.connection_of_each_try() == [1, 1, 2, 2, 3, 3, 4, 4, 5]
+  })
+}
+
+test "a report that breaks off in the same way on the new connection isn't tried a third time"
+    with scenarios {
+  reply = each_early_break()
+  with FakeRelay = Relay { script: [:accept, reply, reply] } {
+    with_reports(reports => {
+      run = run_command(real_run)
+      expect run.exit_code == 1 and run.stderr.lines().size == 1
+      expect run.stderr.starts_with("driftmail: bob@x.org: not sent: {broke_off} ")
+      expect FakeRelay.received() == reports[..1] + reports[2..]
+      expect FakeRelay.connection_of_each_try() == [1, 1, 2, 3, 3, 3]
+    })
+  }
+}
+
 // Bob's address is refused on the shared connection, and again on his own.
 fn refusing_bob(step: Step, code: Int) -> List<Reply> {
   [:accept, :refuse(step, code), :refuse(step, code)]
@@ -162,33 +191,35 @@ test "a silent relay is given up after three reports, and each is named as it fa
   })
 }
 
-test "silence between two reports counts as one unanswered report"
+test "a relay that goes silent after each report gets all five"
     with scenarios, FakeRelay = Relay { ignores_reset: true } {
   with_reports(reports => {
-    stderr = ["bob", "di"]
-      .map(name => "driftmail: {name}@x.org: not sent: {broke_off} reset step\n")
-      .join("")
-    expect run_command(real_run) == CommandResult { exit_code: 1, stderr }
-    expect FakeRelay.received() == [reports[0], reports[2], reports[4]]
+    expect run_command(real_run) == CommandResult {}
+    expect FakeRelay.received() == reports
+    expect FakeRelay.connection_of_each_try() == [1, 2, 3, 4, 5]
   })
 }
 
 // What a relay may do with one try, and the words for a report that ends that way.
-table Move       | reply: Reply               | words: Str {
-  accept         | :accept                    | ""
-  defer_sender   | :refuse(:sender, 451)      | "not sent: the relay answered 451 no"
-  demand_login   | :refuse(:sender, 530)      | "not sent: the relay answered 530 no"
-  reject_address | :refuse(:recipient, 550)   | "not sent: the relay answered 550 no"
-  shut_down      | :refuse(:recipient, 421)   | "not sent: the relay answered 421 no"
-  ask_for_login  | :refuse(:recipient, 530)   | "not sent: the relay answered 530 no"
-  defer_data     | :refuse(:data, 452)        | "not sent: the relay answered 452 no"
-  reject_text    | :refuse(:end_of_data, 554) | "not sent: the relay answered 554 no"
-  drop_address   | :hang_up(:recipient)       | "not sent: {broke_off} recipients step"
-  drop_text      | :hang_up(:end_of_data)     | "may or may not have been sent: {broke_off} end of data step"
-  ignore_sender  | :go_silent(:sender)        | "not sent: {broke_off} sender step"
-  ignore_data    | :go_silent(:data)          | "not sent: {broke_off} data step"
-  ignore_text    | :go_silent(:end_of_data)   | "may or may not have been sent: {broke_off} end of data step"
+table Move       | reply: Reply                 | words: Str {
+  accept         | :accept                      | ""
+  defer_sender   | :refuse(:sender, 451)        | "not sent: the relay answered 451 no"
+  demand_login   | :refuse(:sender, 530)        | "not sent: the relay answered 530 no"
+  reject_address | :refuse(:recipient, 550)     | "not sent: the relay answered 550 no"
+  shut_down      | :refuse(:recipient, 421)     | "not sent: the relay answered 421 no"
+  ask_for_login  | :refuse(:recipient, 530)     | "not sent: the relay answered 530 no"
+  defer_data     | :refuse(:data, 452)          | "not sent: the relay answered 452 no"
+  reject_text    | :refuse(:end_of_data, 554)   | "not sent: the relay answered 554 no"
+  drop_address   | :hang_up(:recipient)         | "not sent: {broke_off} recipients step"
+  drop_text      | :hang_up(:end_of_data)       | "may or may not have been sent: {broke_off} end of data step"
+  ignore_sender  | :go_silent(:sender)          | "not sent: {broke_off} sender step"
+  ignore_data    | :go_silent(:data)            | "not sent: {broke_off} data step"
+  ignore_text    | :go_silent(:end_of_data)     | "may or may not have been sent: {broke_off} end of data step"
+  garble_sender  | :talk_nonsense(:sender)      | "not sent: {broke_off} sender step"
+  garble_text    | :talk_nonsense(:end_of_data) | "may or may not have been sent: {broke_off} end of data step"
 }
+
+fn Move.keeps_text(self) -> Bool { self is :accept | :drop_text | :ignore_text | :garble_text }
 
 data Expected { connections: List<Int> = [], received: List<Text> = [], stderr: Text = "" }
 
@@ -204,18 +235,18 @@ fn model(reports: [Text], moves: [Move]) -> Expected {
 
     is_shared = expected.connections.has(connection)
     expected.connections.push(connection)
-    if is_shared and moves[expected.connections.size - 1].reply is :refuse(_, _) {
+    if is_shared and not moves[expected.connections.size - 1].keeps_text() {
       connection += 1
       expected.connections.push(connection)
     }
 
     move = moves[expected.connections.size - 1]
-    if move is :accept | :drop_text | :ignore_text { expected.received.push(reports[at]) }
+    if move.keeps_text() { expected.received.push(reports[at]) }
     if move is not :accept {
       expected.stderr.add("driftmail: {name}@x.org: {move.words}\n")
     }
 
-    unanswered.push(move.reply is :hang_up(_) | :go_silent(_))
+    unanswered.push(move.reply is :hang_up(_) | :go_silent(_) | :talk_nonsense(_))
     if move is :shut_down or unanswered[at] { connection += 1 }
     has_given_up = move is :demand_login or unanswered.last_items(3) == [true, true, true]
   }
@@ -263,8 +294,8 @@ test "only three unanswered reports in a row end the run, in whatever order repl
 }
 
 fn any_reply(kind: u8, step: Step) -> Reply {
-  replies: List<Reply> = [:accept, :hang_up(step), :go_silent(step)]
-  (replies + [421, 451, 550].map(code => Reply.refuse(step, code)))[Int(kind) % 6]
+  replies: List<Reply> = [:accept, :hang_up(step), :go_silent(step), :talk_nonsense(step)]
+  (replies + [421, 451, 530, 550].map(code => Reply.refuse(step, code)))[Int(kind) % 8]
 }
 
 test "whatever the relay does, it gets no report twice, and each that it lacks is named" (

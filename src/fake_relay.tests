@@ -10,7 +10,7 @@ pub type Step = sender | recipient | data | end_of_data
 
 // What the relay does with one try at sending a message. It stays connected after a refusal,
 // unless the code is 421.
-pub type Reply = accept | refuse(Step, code: Int) | hang_up(Step) | go_silent(Step)
+pub type Reply = accept | refuse(Step, code: Int) | hang_up(Step) | go_silent(Step) | talk_nonsense(Step)
 
 pub data Relay {
   script: List<Reply> = [],  // the reply to each try in turn, after which it accepts the rest
@@ -117,6 +117,10 @@ fn respond(client: net.Conn, step: Step, reply: Reply) -> Bool {
       false
     }
     :hang_up(at) if at == step => fail Closed {}
+    :talk_nonsense(at) if at == step => {
+      client.add("what?\r\n")
+      false
+    }
     :go_silent(at) if at == step => {
       while client.next() is not none {}
       fail Closed {}
