@@ -50,8 +50,8 @@ None.
 - That wait's five seconds start at the first 421, and afresh for each connection that's needed. Its pauses double from 10 ms to half a second. If a connection fails in another way during it, the run ends at once.
 - A run also gives up once three reports in a row have ended without an answer, whether the relay went silent or hung up. An acceptance or a refusal starts the count again, and a reply that makes no sense counts as none. Each wait for an answer is up to 5 minutes, or 10 for a report's last.
 - Each failed report is named once on standard error, as soon as it has failed. Those that are given up are named as not tried.
-- Reports share a connection. One that's refused on a connection that an earlier report has used gets one more try, with the same bytes, on a new one, and only that answer counts.
-- If a connection is lost between two reports, the mail library opens another without saying so. A report that's refused on that one may get the extra try too.
+- Reports share a connection. One that's refused on a connection that an earlier report has used, or that gets no answer there before its final dot has gone, gets one more try, with the same bytes, on a new one. Only the last try is printed, or counts toward the three in a row.
+- If a connection is lost between two reports, the mail library opens another without saying so. A report that fails on that one may get the extra try too. An empty line in reply to the sender can't be told from a hang-up on that one, so it gets none.
 - A rule or a pattern that's written on two lines, and covers no output, gets a warning for each.
 - The second line of a pattern that's repeated for the same maintainer gets a warning, since the first beats it, so it wins no output.
 - A run that succeeds prints nothing but the lines of `--who`, and its warnings or a dry run's. A real run checks its settings even if it has no mail to send.

@@ -78,7 +78,7 @@ Leave out `--dry-run`, and name your relay:
 
 TLS is required, and `SMTP_LOGIN` is optional. `SSL_CERT_FILE` can name your own root certificates. For a relay on this machine that has no TLS, pass `--no-tls`.
 
-The reports share a connection. Since a relay may limit the messages on one, a report that's refused on a used connection gets one more try on a new one. A run gives up once three reports in a row have had no answer.
+The reports share a connection. Since a relay may limit the messages on one, a report that's refused on a used connection gets one more try on a new one. So does one that gets no answer there, if it certainly wasn't sent. Only the last try counts, and a run gives up once three reports in a row have had no answer.
 
 A relay may also allow just one connection at a time. So if any connection but the run's first is greeted with 421, the tool keeps connecting, with pauses, for about five seconds. That uses up none of the report's tries. If the relay still turns it away, the run ends.
 
@@ -148,7 +148,7 @@ The compiler also checks that composing the messages can't see the clock, random
 - The subject with its counts, the introduction, that a message has each header just once, and that an identifier has the run's date and the report's fingerprint.
 - That a dry run saves what a real run sends, and that a rerun after a crash sends the same.
 - That reordering the files' lines changes no byte of the mail. It can if the owner list writes one address in different cases, since the first is used.
-- Which refusals get a second try, and that it's on a new connection.
+- Which failures get a second try, and that it's on a new connection.
 - The wait for a relay that greets with 421, and that it ends.
 - That a good run exits with 0, which failures get 1 or 2, what's on standard error and when, and TLS and the login.
 

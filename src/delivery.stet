@@ -23,18 +23,15 @@ data Setback {
   description: Text,
   refusal: Refusal?,      // none if the relay gave no clear answer
   is_relays_fault: Bool,  // the next message would fare no better
+  may_try_again: Bool,    // it certainly wasn't sent, and nothing shows that its connection was new
 }
 
 data Refusal { stage: mail.Stage, code: Int }
 
+const session_options = mail.Options {}
+
 // With this code, the relay also closes the connection.
 const closing_code = 421
-
-// The library opens a connection whenever it has lost one, and doesn't tell us. It also does that
-// by itself if a used one answers the sender with 421. So these refusals came on a new one.
-fn Refusal.is_from_new_connection(self) -> Bool {
-  @stage is :greeting | :hello | :tls | :sign_in or @stage is :sender and @code == closing_code
-}
 
 // The relay won't take a connection just now, so it has seen nothing of the message.
 fn Setback.is_turned_away(self) -> Bool {
@@ -83,7 +80,7 @@ pub fn send_all(relay: mail.Relay, batch: [Message], complain: fn(Str)) -> Bool 
   claim before deliver(_, _, _) { not is_hopeless() }
   claim deliver.calls.size == batch.size or is_hopeless()
 
-  var session = mail.new_session(relay, mail.Options {}), connection = Connection.first
+  var session = mail.new_session(relay, session_options), connection = Connection.first
   var is_all_accepted = true, unanswered_in_a_row = 0
   for at, message in batch {
     invariant deliver.calls.size == at and 0 <= unanswered_in_a_row < max_unanswered
@@ -134,8 +131,8 @@ spec fn is_safe_to_send_again() -> Bool {
 }
 
 // Returns none if the message was accepted. A relay may limit the messages on one connection, and
-// its code doesn't say when that's the reason. So any refusal on a used connection gets one more
-// try, on a new one.
+// then refuse the next with any code, or not answer at all. So a message that certainly wasn't sent
+// on a used connection gets one more try, on a new one.
 fn deliver(edit session: mail.Session, message: Message, connection: Connection) -> Setback? {
   claim before send(_, sent) { sent == message }
   claim send.calls.count(call => is_try(call)) <= if connection is :used { 2 } else { 1 }
@@ -151,9 +148,7 @@ fn deliver(edit session: mail.Session, message: Message, connection: Connection)
 
   var setback = try send(edit session, message)
   if connection is :first { return setback }
-  if connection is :used
-      and setback.refusal is some(refusal)
-      and not refusal.is_from_new_connection() {
+  if connection is :used and setback.may_try_again {
     session.close()
     setback = try send(edit session, message)
   }
@@ -193,6 +188,7 @@ fn send(edit session: mail.Session, message: Message) -> Setback? {
 
   claim never uses network except [mail.Session.send_raw, mail.BodyWriter.write]
 
+  started_at = Clock.monotonic()
   sent = session.send_raw(
     owners.address(message.sender),
     [owners.address(message.recipient)],
@@ -206,17 +202,24 @@ fn send(edit session: mail.Session, message: Message) -> Setback? {
       body.write(message.text)
     },
   ) catch e {
-    return Setback { description: "not sent: {e}", refusal: none, is_relays_fault: false }
+    return Setback {
+      description: "not sent: {e}",
+      refusal: none,
+      is_relays_fault: false,
+      may_try_again: false,
+    }
   }
 
+  waited = Clock.monotonic() - started_at
   match sent {
     :accepted(_) => none
-    :outcome_unknown(receipt) | :partly_accepted(receipt) => setback_of(receipt, may_be_sent: true)
-    :rejected(receipt) | :retry(receipt) => setback_of(receipt, may_be_sent: false)
+    :outcome_unknown(receipt) | :partly_accepted(receipt) =>
+      setback_of(receipt, waited, may_be_sent: true)
+    :rejected(receipt) | :retry(receipt) => setback_of(receipt, waited, may_be_sent: false)
   }
 }
 
-fn setback_of(receipt: mail.Receipt, may_be_sent: Bool) -> Setback {
+fn setback_of(receipt: mail.Receipt, waited: Duration, may_be_sent: Bool) -> Setback {
   outcome = if may_be_sent { "may or may not have been sent" } else { "not sent" }
   reason = if receipt.connect_error is some(why) {
     "couldn't connect to the relay: {why}"
@@ -237,5 +240,17 @@ fn setback_of(receipt: mail.Receipt, may_be_sent: Bool) -> Setback {
     // library blames the relay for any 530, which after the sender may be about this message alone.
     is_relays_fault: receipt.is_server_fault
       and receipt.stage is not :reset | :recipients | :data | :body | :end_of_data,
+    may_try_again: not may_be_sent and not is_from_new_connection(receipt, waited),
   }
+}
+
+// The library opens a connection whenever it has lost one, and doesn't tell us. It also does that
+// by itself if a used one answers the sender with 421, or hangs up instead. So these failures came
+// on a new one.
+fn is_from_new_connection(receipt: mail.Receipt, waited: Duration) -> Bool {
+  // Nonsense would have left its text in the receipt, and silence would have run out the time.
+  has_hung_up =
+    receipt.code == 0 and receipt.message.is_empty() and waited < session_options.command_timeout
+  receipt.stage is :connect | :greeting | :hello | :tls | :sign_in
+    or receipt.stage is :sender and (receipt.code == closing_code or has_hung_up)
 }

@@ -10,7 +10,12 @@ pub type Step = sender | recipient | data | end_of_data
 
 // What the relay does with one try at sending a message. It stays connected after a refusal,
 // unless the code is 421.
-pub type Reply = accept | refuse(Step, code: Int) | hang_up(Step) | go_silent(Step) | talk_nonsense(Step)
+pub type Reply =
+  | accept
+  | refuse(Step, code: Int)
+  | hang_up(Step)
+  | go_silent(Step)
+  | talk_nonsense(Step)
 
 pub data Relay {
   script: List<Reply> = [],  // the reply to each try in turn, after which it accepts the rest

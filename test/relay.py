@@ -58,6 +58,8 @@ class Relay(socketserver.StreamRequestHandler):
                 is_right = relay.logins[-1] == b"\0job\0secret" and relay.logins_left > 0
                 relay.logins_left -= 1
                 self.reply("235 ok" if is_right else "535 no")
+            elif taken == 1 and line[:4] == relay.drops_second:
+                return
             elif line.startswith("MAIL") and taken == relay.limit:
                 self.reply("451 4.7.0 too many messages")
             elif line == f"RCPT TO:<{relay.unknown_user}>":
@@ -89,12 +91,13 @@ def run(
     unknown_user=None,
     limit=None,
     hang_up_after=None,
+    drops_second=None,
     logins=9,
     turns_away=False,
     **settings,
 ):
     with relay.turn:  # The last run's connection has to end first.
-        relay.turns_away = turns_away
+        relay.turns_away, relay.drops_second = turns_away, drops_second
     relay.limit, relay.hang_up_after, relay.logins_left = limit, hang_up_after, logins
     relay.has_tls, relay.unknown_user, relay.received, relay.logins = has_tls, unknown_user, [], []
     done = subprocess.run(
@@ -142,11 +145,13 @@ assert run(has_tls=True, SMTP_LOGIN="job:wrong@127.0.0.1", **trust)[0] == 1
 assert relay.received == [] and len(relay.logins) == 1
 
 # Each new connection has its own TLS and login.
-assert run(has_tls=True, limit=1, **login, **trust) == (0, [])
-assert relay.received == [ann, bob, unowned] and len(relay.logins) == 3
+endings = [{"limit": 1}] + [{"drops_second": command} for command in ["MAIL", "RCPT", "DATA"]]
+for reason in endings:
+    assert run(has_tls=True, **reason, **login, **trust) == (0, [])
+    assert relay.received == [ann, bob, unowned] and len(relay.logins) == 3
 
 # A password that stops working is tried only once too, whichever side closed the connection.
-for reason in [{"limit": 1}, {"hang_up_after": 1}]:
+for reason in endings + [{"hang_up_after": 1}]:
     code, problems = run(has_tls=True, logins=1, **reason, **login, **trust)
     assert code == 1 and problems == [
         "driftmail: bob@x.org: not sent: the relay answered 535",
