@@ -500,6 +500,53 @@ test "with --require-end, a digest file that's cut at any byte leads to no mail"
   })
 }
 
+const has_nul = "the line has a NUL byte, which no file's name has"
+
+test "what sha256sum -z prints is refused, and so is a NUL in a name or a comment" with scenarios {
+  with_tool(() => {
+    write_inputs("{whole_listing}# end\n", "{whole_listing}# end\n")
+    (name, time) = each(("old", last_night), ("new", tonight))
+    (listed, line_number, option) = each(
+      ("01  bin/a\u{0}02  lib/b\u{0}03  lib/c\u{0}# end\n", 2, ""),
+      ("01  bin/a\u{0}02  lib/b\u{0}03  lib/c\u{0}\n# end\n", 2, " --require-end"),
+      ("01  bin/a\n02  lib/{"\u{0}".repeat(10)}c\n", 3, ""),
+      ("01  bin/a\n# the libraries\u{0}\u{0}\u{0}\u{0}\n02  lib/b\n03  lib/c\n", 3, ""),
+      (whole_listing + `\04  lib/d\n` + "\u{0}\n", 5, ""),
+    )
+    write_file(name, time + listed)
+
+    since = checkpoint()
+    expect_refusal(each(dry_run, real_run, who_run) + option, "{name}:{line_number}: {has_nul}")
+    expect received(since) == []
+  })
+}
+
+test "a name may have another control character, or the four characters that spell a NUL"
+    with scenarios {
+  sections = """
+    New (2):
+      lib/d\\\\x00
+        now 04
+      lib/e\\x01
+        now 05
+    """
+  steady = "01  bin/a\n02  lib/b\n03  lib/c\n"
+  expect_mail(
+    steady,
+    "{steady}04  lib/d\\x00\n05  lib/e\u{1}\n",
+    "bin ann@example.org\nlib bob@example.org\n",
+    [mbox_entry("bob", "2 new", "310d4b44e38ad456", sections)],
+  )
+}
+
+test "the owner list may have a NUL in a comment, and spell one in a rule" with scenarios {
+  with_tool(() => {
+    write_inputs(whole_listing, whole_listing)
+    write_file("owners", "{addresses}# \u{0}\nlib\\x00 bob@x.org\n")
+    expect run_command(dry_run) == CommandResult { stderr: warning(4) }
+  })
+}
+
 test "a dry run warns of a slip in a rule, and writes what a real run sends" with scenarios {
   with_tool(() => {
     write_inputs(whole_listing, "ab  bin/a\nbb  lib/b\ncc  lib/c\n")
