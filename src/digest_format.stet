@@ -91,6 +91,7 @@ pub spec fn is_valid_time(written: [u8]) -> Bool {
 pub spec fn is_well_formed(file: [u8]) -> Bool {
   all = lines.all_in(file)
   file.ends_with("\n")
+    and not file.has(0)
     and all.count(line => time_on(line) is not none) == 1
     and (every line in all { is_well_formed_line(line) })
     and every line in all {

@@ -84,6 +84,15 @@ test "a damaged file is read or refused, without a panic" (position: u16, byte: 
   _ = mistake_in(file)
 }
 
+test "a NUL at any place in a file is named by its line" {
+  var file = concat([each("", "\u{feff}"), header, "\r\naa  ./x\n \n", `\bb *y\n`, "\r\n# end\n"])
+  at = each(0..=file.size)
+  line_number = file[..at].split('\n').count()
+  file.insert(at, 0)
+  expect mistake_in(file)
+    == Mistake { line_number, reason: "the line has a NUL byte, which no file's name has" }
+}
+
 // The pieces that a reader could trip on.
 table Piece | bytes: Str {
   letter    | "n"

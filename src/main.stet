@@ -50,7 +50,7 @@ data Inputs { previous: digests.Run, current: digests.Run, owner_list: owners.Ow
 
 fn read_inputs(options: Options) -> Inputs {
   // The inputs are those of the three files that were named, and none is taken for another.
-  // With --require-end, both digest files are marked as whole.
+  // Neither digest file has a NUL, and with --require-end, both are marked as whole.
   claim if succeeds {
     any io.read(previous_path, _) returned last_night {
       any io.read(current_path, _) returned tonight {
@@ -60,6 +60,7 @@ fn read_inputs(options: Options) -> Inputs {
             and owners_path == options.owner_list.path()
             and digests.parse(last_night) returns previous
             and digests.parse(tonight) returns current
+            and not (last_night.has(0) or tonight.has(0))
             and (not options.require_end
               or digests.has_end_line(last_night) and digests.has_end_line(tonight))
             and owners.parse(rules) returns owner_list
