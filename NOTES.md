@@ -20,6 +20,7 @@ None.
 14. `--who` sends nothing and writes no file.
 15. A move's old path is only in last night's file, its new path is only in tonight's, and their digests are equal.
 16. A night on which no vanished output shares a digest with a new one gives the same messages as it did before there were moves, byte for byte.
+17. A digest file with a NUL never leads to mail.
 
 ## Other rules
 - A maintainer with no drift gets no mail, so a quiet night sends nothing.
@@ -28,6 +29,7 @@ None.
 - The owner list needs no final line ending.
 - Last night's time has to be earlier than tonight's, so swapped files, or one file given twice, are refused. So is a time before 1970. Mail shows times in UTC.
 - A digest file whose last line has no line ending is refused as cut short. That goes for `# end` too, which LF or CR LF has to end.
+- A digest file's first NUL is named before its other mistakes, unless `--require-end` refuses the file. The owner list has no such check.
 - An unescaped CR at the end of a line is part of its line ending, and no part of a name. So a name that ends with a CR is only told from the name without it if it's escaped, as a recent `sha256sum` does.
 - A digest is hex of any length, in either case. After a switch of hash, every output counts as changed.
 - A path may be listed twice only with the same digest, and a rule or a pattern only with the same maintainer. Patterns are compared as rules are, so `a/**/b` and `a/**/**/b` are two patterns.

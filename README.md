@@ -26,7 +26,7 @@ Build it with `stet release -o out/driftmail`, and keep the files in out/ togeth
     ../out/driftmail last-night tonight owners --require-end --dry-run mail.mbox
     cat mail.mbox
 
-**A digest file** is what `sha256sum` or one of its siblings prints, with one `# time:` line that gives the run's time in RFC 3339. That's the date of the mail, so have a rerun keep it. On the first night, use a file with just an earlier time and `# end` as last night's.
+**A digest file** is what `sha256sum` or one of its siblings prints, with one `# time:` line that gives the run's time in RFC 3339. That's the date of the mail, so have a rerun keep it. On the first night, use a file with just an earlier time and `# end` as last night's. A file with a NUL byte anywhere is refused, so don't record with `sha256sum -z`.
 
 **With `--require-end`,** the last line that isn't blank must be exactly `# end` in both digest files, or the run exits with 2. So have your job write that line only if recording succeeded. Without the option, `# end` is an ordinary comment, and a file that was cut between two lines can't be told from a whole one. Its missing outputs are then mailed as vanished, or as new if it's last night's, with exit code 0. One may even pass for half of a move.
 
@@ -95,6 +95,7 @@ They share one gap: **reading the owner list is only tested.** So the proofs abo
 
 **Reading a digest file.** src/digest_format.stet has the format that these are about.
 - A well-formed file is accepted, unless `--require-end` refuses it. Any other file is refused.
+- A file with a NUL never leads to mail. That its line is named is only tested.
 - The run's time is the one in the file. No line is lost, and no output is made up.
 - With `--require-end`, mail is only sent if both files end with `# end`. A file that's cut off anywhere before its only `# end` line is refused. Without the option, one that's cut between two lines passes.
 - Two names are never read as one, unless they differ only by a leading `./` and any slashes after it. An unescaped CR at the end of a line is no part of the name.

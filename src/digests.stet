@@ -43,6 +43,14 @@ pub fn parse(file: [u8]) -> Run {
     every path, _ in result.digests { is_usual_spelling(path) }
   }
 
+  // What `sha256sum -z` prints would pass for one output with a long name.
+  if file.find(0) is some(at) {
+    fail Mistake {
+      line_number: 1 + file[..at].count(byte => byte == '\n'),
+      reason: "the line has a NUL byte, which no file's name has",
+    }
+  }
+
   // Half a line could pass for an output with a shorter path.
   if not file.is_empty() and not file.ends_with("\n") {
     fail Mistake { reason: "the last line has no line ending, so the file may be cut short" }

@@ -102,7 +102,8 @@ fn decoded(headers: Str, encoded: Str) -> Text {
 }
 
 // The claims stop at what smtp writes for a mail. This reads that back.
-test "a message has each header once, and its body decodes to the report" (name: Text) {
+test "a message has each header once, and its body decodes to the report" (text: Text) {
+  name = text.replace("\u{0}", "")  // No file's name has a NUL.
   ending = each("", " ", "=41", "\nMessage-ID: <a@x.org>", "x".repeat(1000))
   listing = `\11  a/` + (name + ending).replace(`\`, `\\`).replace("\n", `\n`).replace("\r", `\r`)
   [path] = digests.parse("# time: 2027-01-07T02:00:00Z\n{listing}\n").digests.keys()

@@ -61,7 +61,8 @@ test "a tab in quotes isn't taken for a space" {
   expect mistake_in("{header}\"my\tdocs\" ann@x.org\n")?.line_number == 3
 }
 
-test "a path that's copied from a report is a rule for that output" (name: List<u8>) {
+test "a path that's copied from a report is a rule for that output" (bytes: List<u8>) {
+  name = bytes.filter(byte => byte != 0)  // No file's name has a NUL.
   escaped =
     concat([name, each("", `\x2d`, "\t", "é", `" "`)]).replace(`\`, `\\`).replace("\n", `\n`)
   run = digests.parse(concat(["# time: 2027-01-07T02:00:00Z\n\\11  a", escaped, "z\n"]))
