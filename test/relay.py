@@ -41,6 +41,7 @@ class Relay(socketserver.StreamRequestHandler):
 
     def talk(self):
         relay = self.server
+        relay.connections += 1
         taken = 0
         self.reply("220 ready")
         while line := self.rfile.readline().decode().strip():
@@ -87,6 +88,7 @@ threading.Thread(target=relay.serve_forever, daemon=True).start()
 
 def run(
     *options,
+    tonight="new",
     has_tls=False,
     unknown_user=None,
     limit=None,
@@ -97,11 +99,11 @@ def run(
     **settings,
 ):
     with relay.turn:  # The last run's connection has to end first.
-        relay.turns_away, relay.drops_second = turns_away, drops_second
+        relay.turns_away, relay.drops_second, relay.connections = turns_away, drops_second, 0
     relay.limit, relay.hang_up_after, relay.logins_left = limit, hang_up_after, logins
     relay.has_tls, relay.unknown_user, relay.received, relay.logins = has_tls, unknown_user, [], []
     done = subprocess.run(
-        [PROGRAM, "old", "new", "owners", *options],
+        [PROGRAM, "old", tonight, "owners", *options],
         env={"SMTP": f"127.0.0.1:{PORT}", **settings},
         capture_output=True,
         text=True,
@@ -165,3 +167,10 @@ assert code == 1 and "doesn't offer TLS" in problems[0]
 assert relay.received == [] and relay.logins == []
 assert run(has_tls=True, **login)[0] == 1
 assert relay.received == [] and relay.logins == []
+
+# A wrong SSL_CERT_FILE is named before any connection is made, whether or not anything drifted.
+Path("quiet").write_text("# time: 2027-01-07T02:00:00Z\n")
+wrong_roots = "driftmail: SSL_CERT_FILE doesn't name a readable file of certificates"
+for tonight in ["quiet", "new"]:
+    code, problems = run(tonight=tonight, has_tls=True, SSL_CERT_FILE="missing.pem")
+    assert code == 2 and problems[-1] == wrong_roots and relay.connections == 0
