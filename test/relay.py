@@ -1,6 +1,7 @@
 #!/usr/bin/env python3
 """Sends through a small SMTP relay on a real socket, and reads the dry run with Python's mailbox."""
 import base64
+import itertools
 import mailbox
 import os
 import socketserver
@@ -13,13 +14,18 @@ from pathlib import Path
 PROGRAM = os.environ["PROGRAM"]
 PORT = int(os.environ["PORT"])
 
-subprocess.run(
-    "openssl req -x509 -newkey ec -pkeyopt ec_paramgen_curve:prime256v1 -nodes -days 2"
-    " -subj /CN=relay -addext subjectAltName=IP:127.0.0.1 -addext basicConstraints=CA:FALSE"
-    " -keyout key.pem -out cert.pem".split(),
-    check=True,
-    capture_output=True,
-)
+
+def make_certificate(key, certificate):
+    subprocess.run(
+        "openssl req -x509 -newkey ec -pkeyopt ec_paramgen_curve:prime256v1 -nodes -days 2"
+        " -subj /CN=relay -addext subjectAltName=IP:127.0.0.1 -addext basicConstraints=CA:FALSE"
+        f" -keyout {key} -out {certificate}".split(),
+        check=True,
+        capture_output=True,
+    )
+
+
+make_certificate("key.pem", "cert.pem")
 tls = ssl.SSLContext(ssl.PROTOCOL_TLS_SERVER)
 tls.load_cert_chain("cert.pem", "key.pem")
 
@@ -171,6 +177,24 @@ assert relay.received == [] and relay.logins == []
 # A wrong SSL_CERT_FILE is named before any connection is made, whether or not anything drifted.
 Path("quiet").write_text("# time: 2027-01-07T02:00:00Z\n")
 wrong_roots = "driftmail: SSL_CERT_FILE doesn't name a readable file of certificates"
-for tonight in ["quiet", "new"]:
-    code, problems = run(tonight=tonight, has_tls=True, SSL_CERT_FILE="missing.pem")
+Path("empty.pem").touch()
+Path("cut.pem").write_text(Path("cert.pem").read_text()[:200])
+Path("junk.pem").write_text("-----BEGIN CERTIFICATE-----\nAAAA\n-----END CERTIFICATE-----\n")
+Path("dangling.pem").symlink_to("missing.pem")
+Path("roots").mkdir()
+wrong = ["missing.pem", "dangling.pem", "roots", "empty.pem", "cut.pem", "junk.pem", "key.pem"]
+for tonight, name in itertools.product(["quiet", "new"], wrong):
+    code, problems = run(tonight=tonight, has_tls=True, SSL_CERT_FILE=name)
     assert code == 2 and problems[-1] == wrong_roots and relay.connections == 0
+
+# Runs that use no TLS ignore it, and an empty value counts as unset.
+for options in [["--no-tls"], ["--dry-run", "out.mbox"], ["--who"]]:
+    assert run(*options, SSL_CERT_FILE="missing.pem") == (0, [])
+assert run(tonight="quiet", SSL_CERT_FILE="") == (0, [])
+
+# A good one may be a link into another folder, and SSL_CERT_DIR still adds its own roots.
+Path("roots/link.pem").symlink_to("../cert.pem")
+assert run(has_tls=True, SSL_CERT_FILE="roots/link.pem") == (0, [])
+make_certificate("other-key.pem", "other.pem")
+Path("roots/01234567.0").write_text(Path("cert.pem").read_text())
+assert run(has_tls=True, SSL_CERT_FILE="other.pem", SSL_CERT_DIR="roots") == (0, [])
