@@ -57,5 +57,6 @@ None.
 - A rule or a pattern that's written on two lines, and covers no output, gets a warning for each.
 - The second line of a pattern that's repeated for the same maintainer gets a warning, since the first beats it, so it wins no output.
 - A run that succeeds prints nothing but the lines of `--who`, and its warnings or a dry run's. A real run checks its settings even if it has no mail to send.
+- `--no-tls`, `--dry-run` and `--who` ignore `SSL_CERT_FILE`. In other runs it has to name a regular file with a path in UTF-8, and at least one certificate that can be parsed. The TLS library adds its own line to say why a file is refused, or that some of its certificates were skipped.
 - `--who` exits with 1 if its reader goes away before its lines are written, as `head` may.
 - A dry run replaces the mbox file whole, with an empty one if nothing drifted, and refuses to replace an input. The file has LF line endings, where SMTP has CR LF, and quotes a line that starts with `From ` as mboxrd does.

@@ -76,7 +76,7 @@ Leave out `--dry-run`, and name your relay:
     SMTP=mail.example.org:587 SMTP_LOGIN=user:password@mail.example.org \
       ../out/driftmail last-night tonight owners --require-end
 
-TLS is required, and `SMTP_LOGIN` is optional. `SSL_CERT_FILE` can name your own root certificates. For a relay on this machine that has no TLS, pass `--no-tls`.
+TLS is required, and `SMTP_LOGIN` is optional. `SSL_CERT_FILE` can name your own root certificates, in a PEM file. If that can't be loaded, a real run exits with 2 before it connects, even on a night with no drift. An empty value counts as unset. For a relay on this machine that has no TLS, pass `--no-tls`.
 
 The reports share a connection. Since a relay may limit the messages on one, a report that's refused on a used connection gets one more try on a new one. So does one that gets no answer there, if it certainly wasn't sent. Only the last try counts, and a run gives up once three reports in a row have had no answer.
 
@@ -151,7 +151,7 @@ The compiler also checks that composing the messages can't see the clock, random
 - That reordering the files' lines changes no byte of the mail. It can if the owner list writes one address in different cases, since the first is used.
 - Which failures get a second try, and that it's on a new connection.
 - The wait for a relay that greets with 421, and that it ends.
-- That a good run exits with 0, which failures get 1 or 2, what's on standard error and when, and TLS and the login.
+- That a good run exits with 0, which failures get 1 or 2, what's on standard error and when, and TLS and the login, including the check of `SSL_CERT_FILE`.
 
 The mail, `--who`, the warnings and the second tries are each compared with a simple model, on generated inputs.
 

@@ -4,6 +4,7 @@ import cli
 import io
 import settings
 import system
+import tls { Tls }
 import server/mail
 import ./delivery
 import ./digests
@@ -139,6 +140,14 @@ fn save_mbox(options: Options, mbox: Path, batch: [Message]) {
   }
 }
 
+// The TLS library reads this setting by itself, but not until the first handshake. The roots that
+// are loaded here aren't given to the relay, since they would replace those in SSL_CERT_DIR.
+fn has_usable_roots() -> Bool {
+  setting = settings.path("SSL_CERT_FILE") catch _ { return false }
+  file = setting else return true
+  Tls.load_trust(file) is :ok(_)
+}
+
 fn configured_relay(no_tls: Bool) -> mail.Relay {
   // The library would also take SMTP=log, and a run would then succeed with nothing sent.
   address = settings.peer("SMTP") catch _ { none }
@@ -155,6 +164,10 @@ fn configured_relay(no_tls: Bool) -> mail.Relay {
     return mail.relay_plain("SMTP") catch _ {
       fail Failure.bad_input("--no-tls is only for a relay on this machine")
     }
+  }
+
+  if not has_usable_roots() {
+    fail Failure.bad_input("SSL_CERT_FILE doesn't name a readable file of certificates")
   }
 
   relay = mail.relay("SMTP") catch e { fail Failure.bad_input(e.operator_message()) }
