@@ -133,7 +133,8 @@ They share one gap: **reading the owner list is only tested.** So the proofs abo
 **Sending and saving.**
 - The messages are handed to the mail library in order, each with its own text, sender and recipient. Nothing else is sent.
 - A run stops early exactly when the relay itself has failed, or three reports in a row have had no answer. Which failures count as those is only tested.
-- No message gets more than two tries, not counting connections that are greeted with 421. It's only handed over again if the library said that it wasn't sent, and never after a refused login.
+- A message is only handed over again if the library said that it wasn't sent, and never after a refused login.
+- No message is handed over more than twice, not counting the times that the relay turned the connection away. That just a greeting of 421 counts as that is only tested.
 - Apart from `--help`, a real run exits with 0 only if the library says that the relay accepted every message.
 - A dry run doesn't use the network. Apart from `--help`, it exits with 0 only if the mbox file was saved. What's in that file is only tested.
 - After exit code 2, no mail was sent, no mbox file was written and `--who` printed no lines.
