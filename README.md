@@ -1,6 +1,6 @@
 # driftmail
 
-Compares tonight's digests of a build's outputs with last night's, and mails each maintainer one report of theirs that changed, vanished, are new or moved. Everything in a message comes from the three input files, so a rerun sends identical mail.
+Compares tonight's digests of a build's outputs with last night's, and mails each maintainer one report of theirs that changed, vanished, are new or moved. Everything in a message comes from the three input files, so a rerun sends identical mail. The tool keeps no state, so a rerun sends everything again, with the same identifiers. A maintainer with no drift gets no mail, so a quiet night sends nothing.
 
 Build it with `stet release -o out/driftmail`, and keep the files in out/ together.
 
@@ -26,7 +26,7 @@ Build it with `stet release -o out/driftmail`, and keep the files in out/ togeth
     ../out/driftmail last-night tonight owners --require-end --dry-run mail.mbox
     cat mail.mbox
 
-**A digest file** is what `sha256sum` or one of its siblings prints, with one `# time:` line that gives the run's time in RFC 3339. That's the date of the mail, so have a rerun keep it. On the first night, use a file with just an earlier time and `# end` as last night's. A file with a NUL byte anywhere is refused, so don't record with `sha256sum -z`.
+**A digest file** is what `sha256sum` or one of its siblings prints, with one `# time:` line that gives the run's time in RFC 3339. That's the date of the mail, so have a rerun keep it. Last night's time has to be earlier than tonight's, so swapped files, or one file given twice, are refused. On the first night, use a file with just an earlier time and `# end` as last night's. A file with a NUL byte anywhere is refused, so don't record with `sha256sum -z`.
 
 **With `--require-end`,** the last line that isn't blank must be exactly `# end` in both digest files, or the run exits with 2. So have your job write that line only if recording succeeded. Without the option, `# end` is an ordinary comment, and a file that was cut between two lines can't be told from a whole one. Its missing outputs are then mailed as vanished, or as new if it's last night's, with exit code 0. One may even pass for half of a move.
 
