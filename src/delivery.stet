@@ -1,22 +1,8 @@
-// Hands finished messages to an mbox file or an SMTP relay.
+// Hands finished messages to an SMTP relay.
 import tasks
-import extra/mbox
 import server/mail
 import ./messages { Message }
 import ./owners
-
-// An mbox file has LF line endings. Its separator line has the run's time, like the Date header.
-pub fn mbox_entry(message: Message) -> List<u8> {
-  var entry = List<u8>()
-  stored = mbox.Message {
-    bytes: message.text.replace("\r\n", "\n").into_bytes(),
-    sender: message.sender,
-    received_at: message.date,
-  }
-
-  mbox.write(stored, edit entry)
-  entry
-}
 
 // Why the relay didn't confirm a message.
 data Setback {

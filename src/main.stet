@@ -9,6 +9,7 @@ import server/mail
 import ./delivery
 import ./digests
 import ./lines { Mistake }
+import ./mbox_file
 import ./messages { Message }
 import ./owners
 import ./warnings
@@ -134,7 +135,7 @@ fn save_mbox(options: Options, mbox: Path, batch: [Message]) {
       }
     }
 
-    io.save_or_print(mbox, add => for message in batch { add(delivery.mbox_entry(message)) })
+    io.save_or_print(mbox, add => for message in batch { add(mbox_file.entry_for(message)) })
   } catch io.Error(e) {
     fail Failure.not_written(e.unquoted())
   }
