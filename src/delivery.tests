@@ -200,8 +200,8 @@ test "a relay that goes silent after each report gets all five"
   })
 }
 
-// What a relay may do with one try, and the words for a report that ends that way.
-table Move       | reply: Reply                 | words: Str {
+// The replies that the model knows, and the words for a report that ends that way.
+table ModelReply | scripted: Reply              | words: Str {
   accept         | :accept                      | ""
   defer_sender   | :refuse(:sender, 451)        | "not sent: the relay answered 451 no"
   demand_login   | :refuse(:sender, 530)        | "not sent: the relay answered 530 no"
@@ -219,12 +219,14 @@ table Move       | reply: Reply                 | words: Str {
   garble_text    | :talk_nonsense(:end_of_data) | "may or may not have been sent: {broke_off} end of data step"
 }
 
-fn Move.keeps_text(self) -> Bool { self is :accept | :drop_text | :ignore_text | :garble_text }
+fn ModelReply.keeps_text(self) -> Bool {
+  self is :accept | :drop_text | :ignore_text | :garble_text
+}
 
 data Expected { connections: List<Int> = [], received: List<Text> = [], stderr: Text = "" }
 
 // Works out from the rules what the relay should see, and what the user should be told.
-fn model(reports: [Text], moves: [Move]) -> Expected {
+fn model(reports: [Text], replies: [ModelReply]) -> Expected {
   var expected = Expected {}, connection = 1, has_given_up = false
   var unanswered = List<Bool>()
   for at, name in names {
@@ -235,27 +237,27 @@ fn model(reports: [Text], moves: [Move]) -> Expected {
 
     is_shared = expected.connections.has(connection)
     expected.connections.push(connection)
-    if is_shared and not moves[expected.connections.size - 1].keeps_text() {
+    if is_shared and not replies[expected.connections.size - 1].keeps_text() {
       connection += 1
       expected.connections.push(connection)
     }
 
-    move = moves[expected.connections.size - 1]
-    if move.keeps_text() { expected.received.push(reports[at]) }
-    if move is not :accept {
-      expected.stderr.add("driftmail: {name}@x.org: {move.words}\n")
+    reply = replies[expected.connections.size - 1]
+    if reply.keeps_text() { expected.received.push(reports[at]) }
+    if reply is not :accept {
+      expected.stderr.add("driftmail: {name}@x.org: {reply.words}\n")
     }
 
-    unanswered.push(move.reply is :hang_up(_) | :go_silent(_) | :talk_nonsense(_))
-    if move is :shut_down or unanswered[at] { connection += 1 }
-    has_given_up = move is :demand_login or unanswered.last_items(3) == [true, true, true]
+    unanswered.push(reply.scripted is :hang_up(_) | :go_silent(_) | :talk_nonsense(_))
+    if reply is :shut_down or unanswered[at] { connection += 1 }
+    has_given_up = reply is :demand_login or unanswered.last_items(3) == [true, true, true]
   }
 
   expected
 }
 
-fn expect_modeled_run(reports: [Text], moves: [Move]) {
-  expected = model(reports, moves)
+fn expect_modeled_run(reports: [Text], replies: [ModelReply]) {
+  expected = model(reports, replies)
   exit_code = if expected.stderr.is_empty() { 0 } else { 1 }
   expect run_command(real_run) == CommandResult { exit_code, stderr: expected.stderr }
   expect FakeRelay.received() == expected.received
@@ -263,33 +265,33 @@ fn expect_modeled_run(reports: [Text], moves: [Move]) {
 }
 
 test "whatever the relay does, each report gets the tries that the rules give it" (
-  moves: [Move; 10],
-) with scenarios, FakeRelay = Relay { script: moves.map(move => move.reply) } {
-  with_reports(reports => expect_modeled_run(reports, moves))
+  replies: [ModelReply; 10],
+) with scenarios, FakeRelay = Relay { script: replies.map(reply => reply.scripted) } {
+  with_reports(reports => expect_modeled_run(reports, replies))
 }
 
 type Milliseconds = Int where 0 <= it <= 4_900
 
 test "however long the relay stays busy after a connection, up to five seconds, no report suffers" (
-  moves: [Move; 10],
+  replies: [ModelReply; 10],
   ms: Milliseconds,
 ) with scenarios {
   lingers = each(Duration.from_ms(ms), 4_900ms)
-  with FakeRelay = Relay { script: moves.map(move => move.reply), lingers } {
-    with_reports(reports => expect_modeled_run(reports, moves))
+  with FakeRelay = Relay { script: replies.map(reply => reply.scripted), lingers } {
+    with_reports(reports => expect_modeled_run(reports, replies))
   }
 }
 
 test "only three unanswered reports in a row end the run, in whatever order replies come"
     with scenarios {
-  moves = List.filled_by(10, at => if at < 4 {
-    each(Move.accept, :defer_data, :drop_address)
+  replies = List.filled_by(10, at => if at < 4 {
+    each(ModelReply.accept, :defer_data, :drop_address)
   } else {
     :ignore_text
   })
 
-  with FakeRelay = Relay { script: moves.map(move => move.reply) } {
-    with_reports(reports => expect_modeled_run(reports, moves))
+  with FakeRelay = Relay { script: replies.map(reply => reply.scripted) } {
+    with_reports(reports => expect_modeled_run(reports, replies))
   }
 }
 

@@ -1,4 +1,4 @@
-fn run_of(listing: Str) -> Run { digests.parse("# time: 2027-01-07T02:00:00Z\n{listing}") }
+import ./fixtures { run_of }
 
 test "finds changed, vanished and new outputs, in order of path" {
   expect compare(run_of("11  z\n22  same\n33  gone\n"), run_of("22  same\n44  z\n55  added\n")) == [
@@ -13,7 +13,7 @@ test "another order or spelling isn't drift" {
   expect compare(run_of(""), run_of("")) == []
 }
 
-test "a renamed output has vanished and is new" {
+test "a rename is found as a vanished output and a new one, for moves.stet to join" {
   expect compare(run_of("11  a\n"), run_of("11  b\n"))
     == [Drift { path: "a", change: :vanished("11") }, Drift { path: "b", change: :new("11") }]
 }

@@ -1,3 +1,5 @@
+import ./fixtures { run_of }
+
 const usual_owners = "from: nightly@x.org\nunowned: ann@x.org\na ann@x.org\nb bob@x.org\n"
 
 fn composed(
@@ -5,11 +7,7 @@ fn composed(
   owner_list: Str = usual_owners,
   at: Str = "2027-01-07T02:00:00Z",
 ) -> List<Message> {
-  compose(
-    digests.parse("# time: 1970-01-01T00:00:00Z\n"),
-    digests.parse("# time: {at}\n{listing}"),
-    owners.parse(owner_list),
-  )
+  compose(run_of("", at: "1970-01-01T00:00:00Z"), run_of(listing, at), owners.parse(owner_list))
 }
 
 // If this text changes, a rerun after an upgrade no longer matches the mail that was sent before.
@@ -106,8 +104,7 @@ test "a message has each header once, and its body decodes to the report" (text:
   name = text.replace("\u{0}", "")  // No file's name has a NUL.
   ending = each("", " ", "=41", "\nMessage-ID: <a@x.org>", "x".repeat(1000))
   listing = `\11  a/` + (name + ending).replace(`\`, `\\`).replace("\n", `\n`).replace("\r", `\r`)
-  [path] = digests.parse("# time: 2027-01-07T02:00:00Z\n{listing}\n").digests.keys()
-    else panic("expected one output")
+  [path] = run_of("{listing}\n").digests.keys() else panic("expected one output")
   [message] = composed("{listing}\n") else panic("expected one message")
   (headers, some(encoded)) = message.text.cut_text("\r\n\r\n") else panic("no body")
   expect headers.lines().map(line => line.cut(':').0).join(" ")

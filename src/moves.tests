@@ -1,7 +1,7 @@
+import ./fixtures { run_of }
+
 // Bob also gets the unowned report. Ann has a rule and a pattern.
 const rules = "from: n@x.org\nunowned: bob@x.org\na ann@x.org\nb bob@x.org\nmatch: c* ANN@x.org\n"
-
-fn run_of(listing: Str) -> Run { digests.parse("# time: 2027-01-07T02:00:00Z\n{listing}") }
 
 fn merged(previous: Str, current: Str) -> List<Drift> {
   compare(run_of(previous), run_of(current), owners.parse(rules))

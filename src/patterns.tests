@@ -60,8 +60,8 @@ type ShortName = List<Character> where it.size <= 5
 
 fn spelled(name: [Character]) -> Text { name.map(character => character.text).join("") }
 
-// The ticket's words, by trying every way. `is_gap` says which items stand for any number of
-// others.
+// Matches the slow way, by trying every length for each gap. `is_gap` says which items stand for
+// any number of others.
 fn model_matches<T>(
   pattern: [T],
   subject: [T],

@@ -1,7 +1,9 @@
+import ./fixtures { run_of }
+
 fn grouped(previous: Str, current: Str) -> List<(Owner, List<Text>)> {
   reports = group(
-    digests.parse("# time: 2027-01-06T02:00:00Z\n{previous}"),
-    digests.parse("# time: 2027-01-07T02:00:00Z\n{current}"),
+    run_of(previous),
+    run_of(current),
     owners.parse("from: n@x.org\nunowned: ann@x.org\na ann@x.org\nb bob@x.org\nc ANN@x.org\n"),
   )
   reports.map(report => (report.owner, report.entries.map(entry => entry.path)))

@@ -1,8 +1,10 @@
+import ./fixtures { run_of }
+
 // The rules start on line 3.
 fn warned(previous: Str, current: Str, rules: Str) -> List<(Int, Problem)> {
   found = find(
-    digests.parse("# time: 2027-01-06T02:00:00Z\n{previous}"),
-    digests.parse("# time: 2027-01-07T02:00:00Z\n{current}"),
+    run_of(previous),
+    run_of(current),
     owners.parse("from: n@x.org\nunowned: r@x.org\n{rules}"),
   )
   found.map(warning => (warning.line_number, warning.problem))
