@@ -1,6 +1,6 @@
 // These tests run the real main against a relay that follows a script.
-import extra/mbox
-import server/scenarios { CommandResult, read_file, run_command, start_command, wait, write_file }
+import server/scenarios { CommandResult, run_command, start_command, wait }
+import ./end_to_end/harness { Inputs, dry_run, saved_messages, write_inputs }
 import ./fake_relay { FakeRelay, Relay, Reply, Step }
 import ./main as tool
 
@@ -16,16 +16,13 @@ fn with_reports(scene: fn(List<Text>)) {
     settings: ["SMTP={fake_relay.address}"],
     beside: fake_relay.serve,
     () => {
-      write_file("old", "# time: 2027-01-06T02:00:00Z\n")
-      write_file(
-        "new",
-        "# time: 2027-01-07T02:00:00Z\n" + names.map(name => "11  {name}\n").join(""),
-      )
-      rules = names.map(name => "{name} {name}@x.org\n").join("")
-      write_file("owners", "from: nightly@x.org\nunowned: release@x.org\n{rules}")
-      expect run_command("old new owners --dry-run out") == CommandResult {}
-      saved = mbox.parse(read_file("out") else panic("no mbox file"))
-      scene(saved.map(message => message.bytes.utf8_lossy()))
+      write_inputs(Inputs {
+        current: names.map(name => "11  {name}\n").join(""),
+        rules: names.map(name => "{name} {name}@x.org\n").join(""),
+      })
+
+      expect run_command(dry_run) == CommandResult {}
+      scene(saved_messages())
     },
   )
 }

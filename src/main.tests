@@ -1,39 +1,19 @@
 // These tests run the real main on a simulated machine.
 import codec
-import extra/mbox
 import server/scenarios {
-  CommandResult, checkpoint, mail_relay_address, set_peer, start_command, wait,
-  check_all_or_nothing, check_concurrent, move_clock, read_file, run_command, write_file,
+  CommandResult, checkpoint, set_peer, start_command, wait, check_all_or_nothing, check_concurrent,
+  move_clock, read_file, run_command, write_file,
 }
-
-const last_night = "# time: 2027-01-06T02:00:00Z\n"
-const tonight = "# time: 2027-01-07T02:00:00Z\n"
-const addresses = "from: nightly@x.org\nunowned: release@x.org\n"
-const real_run = "old new owners"
-const dry_run = "old new owners --dry-run out"
-
-// Ann, Bob and the unowned paths each have drift. Cy has none.
-fn with_tool(scene: fn()) {
-  scenarios.run(main, autostart: false, settings: ["SMTP={mail_relay_address("smtp")}"], () => {
-    write_file("old", "{last_night}11  bin/tool\n22  lib/gone.so\n33  doc/index\n")
-    write_file("new", "{tonight}44  bin/tool\n33  doc/index\n55  stray\n")
-    write_file("owners", "{addresses}bin ann@x.org\nlib bob@x.org\ndoc cy@x.org\n")
-    scene()
-  })
-}
-
-fn saved_messages() -> List<Text> {
-  mbox.parse(read_file("out") else panic("no mbox file")).map(message => message.bytes.utf8_lossy())
-}
-
-fn header(message: Str, name: Str) -> Text {
-  message.replace("\n ", " ").lines().filter_map(line => line.strip_prefix("{name}: ")).join(", ")
+import ./end_to_end/harness {
+  Inputs, addresses, covers_nothing, dry_run, expect_refusal, header, last_night, real_run,
+  received, saved_messages, saved_subjects, three_reports, tonight, who_run, wins_nothing,
+  with_settings, with_tool, write_inputs,
 }
 
 test "a dry run writes one message for each owner with drift" with scenarios {
-  with_tool(() => {
+  with_tool(three_reports, () => {
     expect run_command(dry_run) == CommandResult {}
-    expect saved_messages().map(message => (header(message, "To"), header(message, "Subject"))) == [
+    expect saved_subjects() == [
       ("ann@x.org", "Your outputs drifted on 2027-01-07: 1 changed"),
       ("bob@x.org", "Your outputs drifted on 2027-01-07: 1 vanished"),
       ("release@x.org", "Unowned outputs drifted on 2027-01-07: 1 new"),
@@ -45,7 +25,7 @@ test "a dry run writes one message for each owner with drift" with scenarios {
 }
 
 test "a rerun on another day, with other file names, writes the same bytes" with scenarios {
-  with_tool(() => {
+  with_tool(three_reports, () => {
     expect run_command(dry_run).exit_code == 0
     move_clock(100h)
     write_file("renamed", read_file("new") else panic("no input"))
@@ -55,21 +35,15 @@ test "a rerun on another day, with other file names, writes the same bytes" with
 }
 
 test "a night with no drift leaves an empty mbox file" with scenarios {
-  with_tool(() => {
+  with_tool(Inputs { ..three_reports, current: three_reports.previous }, () => {
     write_file("out", "yesterday's mail")
-    write_file("new", "{tonight}11  bin/tool\n22  lib/gone.so\n33  doc/index\n")
     expect run_command(dry_run) == CommandResult {}
     expect read_file("out") == ""
   })
 }
 
-fn expect_refusal(arguments: Str, message: Str) {
-  expect run_command(arguments) == CommandResult { exit_code: 2, stderr: "driftmail: {message}\n" }
-  expect read_file("out") is none
-}
-
 test "bad input is named, and nothing is written" with scenarios {
-  with_tool(() => {
+  with_tool(three_reports, () => {
     write_file("bad", "{tonight}\n11 x\n")
     expect_refusal(
       "old bad owners --dry-run out",
@@ -93,7 +67,7 @@ test "bad input is named, and nothing is written" with scenarios {
 }
 
 test "a wrong command line exits with 2, and neither it nor --help sends anything" with scenarios {
-  with_tool(() => {
+  with_tool(three_reports, () => {
     since = checkpoint()
     (arguments, exit_code) = each(
       ("old new", 2),
@@ -108,7 +82,7 @@ test "a wrong command line exits with 2, and neither it nor --help sends anythin
 }
 
 test "the mbox file can't replace an input" with scenarios {
-  with_tool(() => {
+  with_tool(three_reports, () => {
     input = each("old", "new", "owners")
     before = read_file(input)
     expect_refusal("old new owners --dry-run ./{input}", "--dry-run names one of the inputs")
@@ -117,33 +91,28 @@ test "the mbox file can't replace an input" with scenarios {
 }
 
 test "an mbox file that can't be written is a failure" with scenarios {
-  with_tool(() => {
+  with_tool(three_reports, () => {
     expect run_command("old new owners --dry-run lost/out")
       == CommandResult { exit_code: 1, stderr: "driftmail: lost/out: no such file or folder\n" }
   })
 }
 
 test "whatever fails, the mbox file is the old one or the new one" with scenarios {
-  with_tool(() => {
+  with_tool(three_reports, () => {
     write_file("out", "yesterday's mail")
     check_all_or_nothing(dry_run)
   })
 }
 
 test "two dry runs at once act as if one ran after the other" with scenarios {
-  with_tool(() => {
+  with_tool(three_reports, () => {
     write_file("others", addresses)
     check_concurrent(dry_run, "old new others --dry-run out")
   })
 }
 
-// What the relay has received, with an mbox file's line endings.
-fn received(since: scenarios.Checkpoint) -> List<Text> {
-  since.outgoing_calls("MAIL").map(call => call.binary.utf8_lossy().replace("\r\n", "\n"))
-}
-
 test "a dry run sends nothing, and a real run sends what it saved" with scenarios {
-  with_tool(() => {
+  with_tool(three_reports, () => {
     since = checkpoint()
     expect run_command(dry_run) == CommandResult {}
     expect received(since) == []
@@ -161,12 +130,11 @@ test "a dry run sends nothing, and a real run sends what it saved" with scenario
 // A long line is folded, and the rest of it could start with whatever mbox or SMTP treats
 // specially.
 test "a folded path can't start a message or end one" with scenarios {
-  with_tool(() => {
-    special = each("From nightly@x.org Thu Jan  7 02:00:00 2027", ">From ", ".")
-    paths = List.filled_by(80, padding => "11  é{"x".repeat(padding)}{special}\n")
-    write_file("old", last_night)
-    write_file("new", tonight + paths.join(""))
-    expect run_command(dry_run) == CommandResult { stderr: warning(3) + warning(4) + warning(5) }
+  special = each("From nightly@x.org Thu Jan  7 02:00:00 2027", ">From ", ".")
+  paths = List.filled_by(80, padding => "11  é{"x".repeat(padding)}{special}\n")
+  with_tool(Inputs { current: paths.join(""), rules: three_reports.rules }, () => {
+    expect run_command(dry_run)
+      == CommandResult { stderr: covers_nothing(3) + covers_nothing(4) + covers_nothing(5) }
 
     since = checkpoint()
     expect run_command(real_run) == CommandResult {}
@@ -175,7 +143,7 @@ test "a folded path can't start a message or end one" with scenarios {
 }
 
 test "each message that the relay doesn't confirm is named" with scenarios {
-  with_tool(() => {
+  with_tool(three_reports, () => {
     (response, outcome) = each(
       (scenarios.PeerResponse.status(550), "not sent: the relay answered 550 as the scene has it"),
       (:status(451), "not sent: the relay answered 451 as the scene has it"),
@@ -195,7 +163,7 @@ test "each message that the relay doesn't confirm is named" with scenarios {
 }
 
 test "a relay that's down is tried only once" with scenarios {
-  with_tool(() => {
+  with_tool(three_reports, () => {
     set_peer("smtp", :down)
     stderr = """
       driftmail: ann@x.org: not sent: couldn't connect to the relay: connection refused
@@ -208,7 +176,7 @@ test "a relay that's down is tried only once" with scenarios {
 }
 
 test "a rerun after a crash sends the rest, and only exact copies of the others" with scenarios {
-  with_tool(() => {
+  with_tool(three_reports, () => {
     expect run_command(dry_run).exit_code == 0
     since = checkpoint()
     set_peer("smtp", :slow(1m))
@@ -225,7 +193,7 @@ test "a rerun after a crash sends the rest, and only exact copies of the others"
 }
 
 test "two runs at once send the same messages" with scenarios {
-  with_tool(() => {
+  with_tool(three_reports, () => {
     expect run_command(dry_run).exit_code == 0
     since = checkpoint()
     for process in [start_command(real_run), start_command(real_run)] {
@@ -255,10 +223,7 @@ test "a wrong setting is refused even on a night with no drift, but not in a dry
       "SMTP_LOGIN can't be used with --no-tls",
     ),
   )
-  scenarios.run(main, autostart: false, settings: environment.words().list(), () => {
-    write_file("old", last_night)
-    write_file("new", tonight)
-    write_file("owners", addresses)
+  with_settings(environment.words().list(), Inputs {}, () => {
     expect_refusal("{real_run}{option}", message)
     expect run_command(dry_run) == CommandResult {}
   })
@@ -279,6 +244,14 @@ type Maintainer = ann | bob | release
 
 fn listing(outputs: Map<Name, Digest>) -> List<Text> {
   outputs.map((name, digest) => "{digest.name}  {name.path}\n")
+}
+
+fn inputs_of(before: Map<Name, Digest>, after: Map<Name, Digest>, rule_lines: [Text]) -> Inputs {
+  Inputs {
+    previous: listing(before).join(""),
+    current: listing(after).join(""),
+    rules: rule_lines.join(""),
+  }
 }
 
 // Names the report that an output belongs in, by the start of its subject and its recipient.
@@ -348,16 +321,12 @@ fn path_on(line: Str) -> Text? {
   }
 }
 
-fn warning(line_number: Int, list: Str = "owners") -> Text {
-  "driftmail: {list}:{line_number}: warning: the rule covers no output\n"
-}
-
 // What a dry run should print, if these rules are on the owner list's lines from `first_line` on.
 fn model_warnings(outputs: [Name], rules: [Name], first_line: Int) -> Text {
   var warnings = ""
   for at, rule in rules {
     if not outputs.any(name => "{name.path}/".starts_with("{rule.path}/")) {
-      warnings.add(warning(first_line + at))
+      warnings.add(covers_nothing(first_line + at))
     }
   }
 
@@ -380,10 +349,7 @@ test "the mail matches a simple model, in whatever order the lines come" (
   rules: Map<Name, Maintainer>,
 ) with scenarios {
   rule_lines = rules.map((name, maintainer) => "{name.path} {maintainer.name}@x.org\n")
-  with_tool(() => {
-    write_file("old", last_night + listing(before).join(""))
-    write_file("new", tonight + listing(after).join(""))
-    write_file("owners", addresses + rule_lines.join(""))
+  with_tool(inputs_of(before, after, rule_lines), () => {
     outputs = before.keys() + after.keys()
     expect run_command(dry_run)
       == CommandResult { stderr: model_warnings(outputs, rules.keys(), 3) }
@@ -422,15 +388,23 @@ test "the mail matches a simple model, in whatever order the lines come" (
 
 const whole_listing = "aa  bin/a\nbb  lib/b\ncc  lib/c\n"
 
-fn write_inputs(old_listing: Str, new_listing: Str) {
-  write_file("old", last_night + old_listing)
-  write_file("new", tonight + new_listing)
-  write_file("owners", "{addresses}bin ann@x.org\nlib bob@x.org\n")
+// Nothing has drifted.
+const steady = Inputs {
+  previous: whole_listing,
+  current: whole_listing,
+  rules: "bin ann@x.org\nlib bob@x.org\n",
+}
+
+const one_change = Inputs { ..steady, current: "ab  bin/a\nbb  lib/b\ncc  lib/c\n" }
+
+const marked_as_whole = Inputs {
+  ..steady,
+  previous: "{whole_listing}# end\n",
+  current: "{whole_listing}# end\n",
 }
 
 test "with --require-end, a digest file that doesn't end with # end is refused" with scenarios {
-  with_tool(() => {
-    write_inputs("{whole_listing}# end\n", "{whole_listing}# end\n")
+  with_tool(marked_as_whole, () => {
     (name, time) = each(("old", last_night), ("new", tonight))
     ending = each(
       "",
@@ -456,14 +430,18 @@ test "with --require-end, a digest file that doesn't end with # end is refused" 
 }
 
 test "files that end with # end give the same mail with --require-end as without" with scenarios {
-  with_tool(() => {
-    write_inputs(whole_listing, "ab  bin/a\nbb  lib/b\ncc  lib/c\n")
+  with_tool(one_change, () => {
     expect run_command(dry_run) == CommandResult {}
     unmarked = saved_messages()
     expect unmarked.map(message => header(message, "To")) == ["ann@x.org"]
 
     ending = each("# end\n", "# end\r\n\r\n", "# end\n \t\n", "# end\n# end\n")
-    write_inputs(whole_listing + ending, "ab  bin/a\nbb  lib/b\ncc  lib/c\n# end\n")
+    write_inputs(Inputs {
+      ..one_change,
+      previous: one_change.previous + ending,
+      current: one_change.current + "# end\n",
+    })
+
     option = each("", " --require-end")
     since = checkpoint()
     expect run_command(dry_run + option) == CommandResult {} and saved_messages() == unmarked
@@ -473,11 +451,9 @@ test "files that end with # end give the same mail with --require-end as without
 
 test "without --require-end, a file that's cut between lines passes for a whole one"
     with scenarios {
-  with_tool(() => {
-    write_inputs("{whole_listing}# end\n", "aa  bin/a\n")
+  with_tool(Inputs { ..marked_as_whole, current: "aa  bin/a\n" }, () => {
     expect run_command(dry_run) == CommandResult {}
-    expect saved_messages().map(message => (header(message, "To"), header(message, "Subject")))
-      == [("bob@x.org", "Your outputs drifted on 2027-01-07: 2 vanished")]
+    expect saved_subjects() == [("bob@x.org", "Your outputs drifted on 2027-01-07: 2 vanished")]
   })
 }
 
@@ -485,8 +461,7 @@ test "with --require-end, a digest file that's cut at any byte leads to no mail"
   outputs: Map<Name, Digest>,
   cut: u16,
 ) with scenarios {
-  with_tool(() => {
-    write_inputs("{whole_listing}# end\n", "{whole_listing}# end\n")
+  with_tool(marked_as_whole, () => {
     (name, time) = each(("old", last_night), ("new", tonight))
     whole =
       "{time}# ended a step\n\n{listing(outputs).join("")}# end\n".replace("\n", each("\n", "\r\n"))
@@ -503,8 +478,7 @@ test "with --require-end, a digest file that's cut at any byte leads to no mail"
 const has_nul = "the line has a NUL byte, which no file's name has"
 
 test "what sha256sum -z prints is refused, and so is a NUL in a name or a comment" with scenarios {
-  with_tool(() => {
-    write_inputs("{whole_listing}# end\n", "{whole_listing}# end\n")
+  with_tool(marked_as_whole, () => {
     (name, time) = each(("old", last_night), ("new", tonight))
     (listed, line_number, option) = each(
       ("01  bin/a\u{0}02  lib/b\u{0}03  lib/c\u{0}# end\n", 2, ""),
@@ -530,28 +504,25 @@ test "a name may have another control character, or the four characters that spe
       lib/e\\x01
         now 05
     """
-  steady = "01  bin/a\n02  lib/b\n03  lib/c\n"
+  in_both = "01  bin/a\n02  lib/b\n03  lib/c\n"
   expect_mail(
-    steady,
-    "{steady}04  lib/d\\x00\n05  lib/e\u{1}\n",
+    in_both,
+    "{in_both}04  lib/d\\x00\n05  lib/e\u{1}\n",
     "bin ann@example.org\nlib bob@example.org\n",
     [mbox_entry("bob", "2 new", "310d4b44e38ad456", sections)],
   )
 }
 
 test "the owner list may have a NUL in a comment, and spell one in a rule" with scenarios {
-  with_tool(() => {
-    write_inputs(whole_listing, whole_listing)
-    write_file("owners", "{addresses}# \u{0}\nlib\\x00 bob@x.org\n")
-    expect run_command(dry_run) == CommandResult { stderr: warning(4) }
+  with_tool(Inputs { ..steady, rules: "# \u{0}\nlib\\x00 bob@x.org\n" }, () => {
+    expect run_command(dry_run) == CommandResult { stderr: covers_nothing(4) }
   })
 }
 
 test "a dry run warns of a slip in a rule, and writes what a real run sends" with scenarios {
-  with_tool(() => {
-    write_inputs(whole_listing, "ab  bin/a\nbb  lib/b\ncc  lib/c\n")
-    write_file("owners", "{addresses}{each("/bin", "bin//", "bin:")} ann@x.org\nlib bob@x.org\n")
-    expect run_command(dry_run) == CommandResult { stderr: warning(3) }
+  rules = "{each("/bin", "bin//", "bin:")} ann@x.org\nlib bob@x.org\n"
+  with_tool(Inputs { ..one_change, rules }, () => {
+    expect run_command(dry_run) == CommandResult { stderr: covers_nothing(3) }
     expect saved_messages().map(message => header(message, "To")) == ["release@x.org"]
 
     since = checkpoint()
@@ -561,11 +532,10 @@ test "a dry run warns of a slip in a rule, and writes what a real run sends" wit
 }
 
 test "a warning has the list's name as it was typed, and counts every line" with scenarios {
-  with_tool(() => {
-    write_inputs(whole_listing, whole_listing)
-    write_file("owners", "{addresses}\n# rules\nlib bob@x.org\nbi ann@x.org")
+  with_tool(Inputs { ..steady, rules: "\n# rules\nlib bob@x.org\nbi ann@x.org" }, () => {
     list = each("owners", "./owners")
-    expect run_command("old new {list} --dry-run out") == CommandResult { stderr: warning(6, list) }
+    expect run_command("old new {list} --dry-run out")
+      == CommandResult { stderr: covers_nothing(6, list) }
     expect read_file("out") == ""
   })
 }
@@ -575,13 +545,9 @@ test "each line of a rule that covers nothing has its own warning, even if it's 
   after: Map<Name, Digest>,
   rules: List<Name>,
 ) with scenarios {
-  with_tool(() => {
-    write_inputs(listing(before).join(""), listing(after).join(""))
-    (start, end) = each(("", ""), (`"./`, `/"`))
-    write_file(
-      "owners",
-      addresses + rules.map(name => "{start}{name.path}{end} ann@x.org\n").join(""),
-    )
+  (start, end) = each(("", ""), (`"./`, `/"`))
+  rule_lines = rules.map(name => "{start}{name.path}{end} ann@x.org\n")
+  with_tool(inputs_of(before, after, rule_lines), () => {
     stderr = model_warnings(before.keys() + after.keys(), rules, 3)
     expect run_command(dry_run) == CommandResult { stderr }
   })
@@ -589,17 +555,15 @@ test "each line of a rule that covers nothing has its own warning, even if it's 
 
 test "a pattern follows a library to its next version, in its maintainer's one report"
     with scenarios {
-  with_tool(() => {
-    write_inputs(
-      "aa  bin/openssl\naa  lib/libssl.so.3.1\naa  lib/libz.so.1\n",
-      "bb  bin/openssl\ncc  lib/libssl.so.3.2\naa  lib/libz.so.1\n",
-    )
-    write_file(
-      "owners",
-      "{addresses}match: lib/libssl.so* Ann@x.org\nbin/openssl ann@x.org\nlib bob@x.org\n",
-    )
+  inputs = Inputs {
+    previous: "aa  bin/openssl\naa  lib/libssl.so.3.1\naa  lib/libz.so.1\n",
+    current: "bb  bin/openssl\ncc  lib/libssl.so.3.2\naa  lib/libz.so.1\n",
+    rules: "match: lib/libssl.so* Ann@x.org\nbin/openssl ann@x.org\nlib bob@x.org\n",
+  }
+
+  with_tool(inputs, () => {
     expect run_command(dry_run) == CommandResult {}
-    expect saved_messages().map(message => (header(message, "To"), header(message, "Subject")))
+    expect saved_subjects()
       == [("Ann@x.org", "Your outputs drifted on 2027-01-07: 1 changed, 1 vanished, 1 new")]
 
     since = checkpoint()
@@ -608,8 +572,7 @@ test "a pattern follows a library to its next version, in its maintainer's one r
 }
 
 test "a wrong pattern is named by its list and line" with scenarios {
-  with_tool(() => {
-    write_file("owners", "{addresses}match: docs/** ann@x.org\n")
+  with_tool(Inputs { ..three_reports, rules: "match: docs/** ann@x.org\n" }, () => {
     expect_refusal(
       dry_run,
       "owners:3: ** can't be the last name: a folder covers everything below it already",
@@ -617,61 +580,48 @@ test "a wrong pattern is named by its list and line" with scenarios {
   })
 }
 
-fn loser_warning(line_number: Int) -> Text {
-  "driftmail: owners:{line_number}: warning: the pattern wins no output\n"
-}
-
 test "a dry run warns of patterns that cover or win nothing, and a real run doesn't"
     with scenarios {
-  with_tool(() => {
-    write_inputs(whole_listing, "ab  bin/a\n")
-    write_file(
-      "owners",
-      "{addresses}match: bin/* ann@x.org\nbin/a bob@x.org\nmatch: x* ann@x.org\n",
-    )
-    expect run_command(dry_run) == CommandResult { stderr: loser_warning(3) + warning(5) }
+  rules = "match: bin/* ann@x.org\nbin/a bob@x.org\nmatch: x* ann@x.org\n"
+  with_tool(Inputs { ..steady, current: "ab  bin/a\n", rules }, () => {
+    expect run_command(dry_run) == CommandResult { stderr: wins_nothing(3) + covers_nothing(5) }
     expect run_command(real_run) == CommandResult {}
   })
 }
 
-const who_run = "old new owners --who"
+fn listing_of(paths: [Text]) -> Text { paths.map(path => "aa  {path}\n").join("") }
 
-// Both runs have these outputs, unchanged. The rules start on line 3.
-fn write_steady_inputs(paths: [Text], rules: [Text]) {
-  outputs = paths.map(path => "aa  {path}\n").join("")
-  write_inputs(outputs, outputs)
-  write_file("owners", addresses + rules.join("\n"))
+// Both runs have these outputs, unchanged.
+fn unchanged(paths: [Text], rules: [Text]) -> Inputs {
+  Inputs { previous: listing_of(paths), current: listing_of(paths), rules: rules.join("\n") }
 }
 
 test "--who lists each output once, in order, with its address and the winning line"
     with scenarios {
-  with_tool(() => {
-    steady = [
-      "lib/py/a.py", "lib/py/a.pyc", "lib/py/keep.pyc", "lib/ssl/a.so", "lib/z/a.so", "top.pyc",
-    ]
-      .map(path => "aa  {path}\n")
-      .join("")
-    write_inputs("{steady}aa  old\n", "{steady}aa  lib/z/new\n")
-    rules = """
-      match: **/*.pyc ann@x.org
-      match: lib/* bob@x.org
-      lib/py cy@x.org
-      lib/ssl di@x.org
-      lib/py/keep.pyc ed@x.org
-      lib/py/ cy@x.org
-      """
-    write_file("owners", addresses + rules)
-    stdout = """
-      cy@x.org\t5\tlib/py/a.py
-      ann@x.org\t3\tlib/py/a.pyc
-      ed@x.org\t7\tlib/py/keep.pyc
-      di@x.org\t6\tlib/ssl/a.so
-      bob@x.org\t4\tlib/z/a.so
-      bob@x.org\t4\tlib/z/new
-      release@x.org\tunowned\told
-      ann@x.org\t3\ttop.pyc
+  in_both = listing_of([
+    "lib/py/a.py", "lib/py/a.pyc", "lib/py/keep.pyc", "lib/ssl/a.so", "lib/z/a.so", "top.pyc",
+  ])
+  rules = """
+    match: **/*.pyc ann@x.org
+    match: lib/* bob@x.org
+    lib/py cy@x.org
+    lib/ssl di@x.org
+    lib/py/keep.pyc ed@x.org
+    lib/py/ cy@x.org
+    """
+  stdout = """
+    cy@x.org\t5\tlib/py/a.py
+    ann@x.org\t3\tlib/py/a.pyc
+    ed@x.org\t7\tlib/py/keep.pyc
+    di@x.org\t6\tlib/ssl/a.so
+    bob@x.org\t4\tlib/z/a.so
+    bob@x.org\t4\tlib/z/new
+    release@x.org\tunowned\told
+    ann@x.org\t3\ttop.pyc
 
-      """
+    """
+  inputs = Inputs { previous: "{in_both}aa  old\n", current: "{in_both}aa  lib/z/new\n", rules }
+  with_tool(inputs, () => {
     since = checkpoint()
     expect run_command(who_run) == CommandResult { stdout }
     expect received(since) == []
@@ -679,77 +629,74 @@ test "--who lists each output once, in order, with its address and the winning l
 }
 
 test "--who shows what's literal in a pattern, and spells a path as a report does" with scenarios {
-  with_tool(() => {
-    write_steady_inputs(
-      [
-        "bin/.sh", "bin/a.sh", "bin/a.SH", "bin/sub/a.sh", "my docs/a.pdf", "my docs/x/y/b.pdf",
-        "q/a?1", "q/ab1", "s/*", "s/x", "t/a\t", "t/a9",
-      ],
-      [
-        "match: ./bin/*.sh ann@x.org",
-        "match:\t\"my docs/**/*.pdf\" bob@x.org",
-        "match: q/a?* cy@x.org",
-        "\"s/*\" di@x.org",
-        "match: t/*9 ed@x.org",
-      ],
-    )
-    stdout = """
-      ann@x.org\t3\tbin/.sh
-      release@x.org\tunowned\tbin/a.SH
-      ann@x.org\t3\tbin/a.sh
-      release@x.org\tunowned\tbin/sub/a.sh
-      bob@x.org\t4\tmy docs/a.pdf
-      bob@x.org\t4\tmy docs/x/y/b.pdf
-      cy@x.org\t5\tq/a?1
-      release@x.org\tunowned\tq/ab1
-      di@x.org\t6\ts/*
-      release@x.org\tunowned\ts/x
-      ed@x.org\t7\tt/a9
-      release@x.org\tunowned\tt/a\\x09
+  inputs = unchanged(
+    [
+      "bin/.sh", "bin/a.sh", "bin/a.SH", "bin/sub/a.sh", "my docs/a.pdf", "my docs/x/y/b.pdf",
+      "q/a?1", "q/ab1", "s/*", "s/x", "t/a\t", "t/a9",
+    ],
+    [
+      "match: ./bin/*.sh ann@x.org",
+      "match:\t\"my docs/**/*.pdf\" bob@x.org",
+      "match: q/a?* cy@x.org",
+      "\"s/*\" di@x.org",
+      "match: t/*9 ed@x.org",
+    ],
+  )
+  stdout = """
+    ann@x.org\t3\tbin/.sh
+    release@x.org\tunowned\tbin/a.SH
+    ann@x.org\t3\tbin/a.sh
+    release@x.org\tunowned\tbin/sub/a.sh
+    bob@x.org\t4\tmy docs/a.pdf
+    bob@x.org\t4\tmy docs/x/y/b.pdf
+    cy@x.org\t5\tq/a?1
+    release@x.org\tunowned\tq/ab1
+    di@x.org\t6\ts/*
+    release@x.org\tunowned\ts/x
+    ed@x.org\t7\tt/a9
+    release@x.org\tunowned\tt/a\\x09
 
-      """
-    expect run_command(who_run) == CommandResult { stdout }
-  })
+    """
+  with_tool(inputs, () => { expect run_command(who_run) == CommandResult { stdout } })
 }
 
 test "--who prints a dry run's warnings" with scenarios {
-  with_tool(() => {
-    write_steady_inputs(
-      ["a/tests/x", "a/tests/data/y", "a/tests/data/tests/z", "lib/libssl.so.3", "lib/libz.so.1"],
-      [
-        "match: lib/lib* ann@x.org",
-        "match: lib/libssl* bob@x.org",
-        "match: **/tests/ cy@x.org",
-        "a/tests/data di@x.org",
-        "doc ed@x.org",
-      ],
-    )
-    stdout = """
-      cy@x.org\t5\ta/tests/data/tests/z
-      di@x.org\t6\ta/tests/data/y
-      cy@x.org\t5\ta/tests/x
-      ann@x.org\t3\tlib/libssl.so.3
-      ann@x.org\t3\tlib/libz.so.1
+  inputs = unchanged(
+    ["a/tests/x", "a/tests/data/y", "a/tests/data/tests/z", "lib/libssl.so.3", "lib/libz.so.1"],
+    [
+      "match: lib/lib* ann@x.org",
+      "match: lib/libssl* bob@x.org",
+      "match: **/tests/ cy@x.org",
+      "a/tests/data di@x.org",
+      "doc ed@x.org",
+    ],
+  )
+  stdout = """
+    cy@x.org\t5\ta/tests/data/tests/z
+    di@x.org\t6\ta/tests/data/y
+    cy@x.org\t5\ta/tests/x
+    ann@x.org\t3\tlib/libssl.so.3
+    ann@x.org\t3\tlib/libz.so.1
 
-      """
-    expect run_command(who_run) == CommandResult { stdout, stderr: loser_warning(4) + warning(7) }
+    """
+  with_tool(inputs, () => {
+    expect run_command(who_run)
+      == CommandResult { stdout, stderr: wins_nothing(4) + covers_nothing(7) }
   })
 }
 
 test "--who needs no relay, and many stars don't hold it up" with scenarios {
-  scenarios.run(main, autostart: false, () => {
-    paths = ["a".repeat(200), "{"d/".repeat(59)}d"]
-    write_steady_inputs(paths, [
-      "match: {"*a".repeat(30)}*b ann@x.org",
-      "match: {"**/d/".repeat(25)}e bob@x.org",
-    ])
+  paths = ["a".repeat(200), "{"d/".repeat(59)}d"]
+  rules = ["match: {"*a".repeat(30)}*b ann@x.org", "match: {"**/d/".repeat(25)}e bob@x.org"]
+  with_settings([], unchanged(paths, rules), () => {
     stdout = paths.map(path => "release@x.org\tunowned\t{path}\n").join("")
-    expect run_command(who_run) == CommandResult { stdout, stderr: warning(3) + warning(4) }
+    expect run_command(who_run)
+      == CommandResult { stdout, stderr: covers_nothing(3) + covers_nothing(4) }
   })
 }
 
 test "--who checks its inputs as any run does, and then prints no lines" with scenarios {
-  with_tool(() => {
+  with_tool(three_reports, () => {
     expect_refusal("new old owners --who", "the run in new isn't earlier than the one in old")
     expect_refusal(
       "{who_run} --require-end",
@@ -761,7 +708,7 @@ test "--who checks its inputs as any run does, and then prints no lines" with sc
 }
 
 test "--who is refused with --dry-run" with scenarios {
-  with_tool(() => {
+  with_tool(three_reports, () => {
     run = run_command("{dry_run} --who")
     expect run.exit_code == 2 and run.stdout == "" and read_file("out") is none
     expect run.stderr.contains("--who can't be used with --dry-run")
@@ -769,7 +716,7 @@ test "--who is refused with --dry-run" with scenarios {
 }
 
 test "--who exits with 1 if its lines can't be written" with scenarios {
-  with_tool(() => {
+  with_tool(three_reports, () => {
     process = start_command(who_run, has_piped_output: true)
     process.close_output()
     expect process.wait_for_exit(1m) == 1
@@ -825,18 +772,14 @@ test "--who and its warnings match a model, and it names the one report that lis
 
   for at, rule in rules {
     if outputs.all(output => rule.depths[Int(output)] == 0) {
-      stderr.add(warning(3 + at))
+      stderr.add(covers_nothing(3 + at))
     } else if rule.is_pattern() and outputs.all(output => model_winner(rules, output) != at) {
-      stderr.add(loser_warning(3 + at))
+      stderr.add(wins_nothing(3 + at))
     }
   }
 
-  with_tool(() => {
-    write_inputs(listing(before).join(""), listing(after).join(""))
-    write_file(
-      "owners",
-      addresses + rules.map(rule => "{rule.written} {rule.address()}\n").join(""),
-    )
+  rule_lines = rules.map(rule => "{rule.written} {rule.address()}\n")
+  with_tool(inputs_of(before, after, rule_lines), () => {
     expect run_command(who_run) == CommandResult { stdout, stderr }
     expect run_command(dry_run) == CommandResult { stderr }
 
@@ -883,10 +826,9 @@ fn mbox_entry(name: Str, counts: Str, fingerprint: Str, sections: Str) -> Text {
 }
 
 // A dry run saves just these entries, and a real run sends their messages.
-fn expect_mail(old_listing: Str, new_listing: Str, rules: Str, entries: [Text]) {
-  with_tool(() => {
-    write_inputs(old_listing, new_listing)
-    write_file("owners", "from: nightly@example.org\nunowned: release@example.org\n{rules}")
+fn expect_mail(previous: Str, current: Str, rules: Str, entries: [Text]) {
+  address_lines = "from: nightly@example.org\nunowned: release@example.org\n"
+  with_tool(Inputs { previous, current, rules, address_lines }, () => {
     expect run_command(dry_run) == CommandResult {} and read_file("out") == entries.join("")
 
     since = checkpoint()
@@ -1008,19 +950,22 @@ test "a pattern's outputs and unowned ones move too, and a new path can put a me
 }
 
 test "--who lists both paths of a move" with scenarios {
-  with_tool(() => {
-    write_inputs("aa  include/12/any\n", "aa  include/13/any\n")
-    write_file("owners", "{addresses}include ann@x.org\n")
+  inputs = Inputs {
+    previous: "aa  include/12/any\n",
+    current: "aa  include/13/any\n",
+    rules: "include ann@x.org\n",
+  }
+
+  with_tool(inputs, () => {
     expect run_command(who_run)
       == CommandResult { stdout: "ann@x.org\t3\tinclude/12/any\nann@x.org\t3\tinclude/13/any\n" }
   })
 }
 
 test "each of two maintainers hears of a rename from one's folder to the other's" with scenarios {
-  with_tool(() => {
-    write_inputs("aa  bin/a\n", "aa  lib/a\n")
+  with_tool(Inputs { ..steady, previous: "aa  bin/a\n", current: "aa  lib/a\n" }, () => {
     expect run_command(dry_run) == CommandResult {}
-    expect saved_messages().map(message => (header(message, "To"), header(message, "Subject"))) == [
+    expect saved_subjects() == [
       ("ann@x.org", "Your outputs drifted on 2027-01-07: 1 vanished"),
       ("bob@x.org", "Your outputs drifted on 2027-01-07: 1 new"),
     ]
@@ -1029,11 +974,9 @@ test "each of two maintainers hears of a rename from one's folder to the other's
 
 test "a move's paths are escaped as any path is, and a subject can count all four kinds"
     with scenarios {
-  with_tool(() => {
-    write_inputs(
-      "11  bin/a\n22  bin/b\naa  bin/tab\t\nbb  lib/b\n",
-      "33  bin/a\n44  bin/c\n" + `\aa  bin/two\nlines\\` + "\nbb  lib/b\n",
-    )
+  previous = "11  bin/a\n22  bin/b\naa  bin/tab\t\nbb  lib/b\n"
+  current = "33  bin/a\n44  bin/c\n" + `\aa  bin/two\nlines\\` + "\nbb  lib/b\n"
+  with_tool(Inputs { ..steady, previous, current }, () => {
     expect run_command(dry_run) == CommandResult {}
     [message] = saved_messages() else panic("expected one message")
     expect header(message, "Subject")
