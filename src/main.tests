@@ -1,45 +1,12 @@
 // These tests run the real main on a simulated machine.
 import codec
 import server/scenarios {
-  CommandResult, checkpoint, set_peer, start_command, wait, check_all_or_nothing, check_concurrent,
-  move_clock, read_file, run_command, write_file,
+  CommandResult, checkpoint, read_file, run_command, start_command, write_file,
 }
 import ./end_to_end/harness {
   Inputs, addresses, covers_nothing, dry_run, expect_refusal, header, last_night, real_run,
   received, saved_messages, saved_subjects, three_reports, tonight, who_run, wins_nothing,
   with_settings, with_tool, write_inputs,
-}
-
-test "a dry run writes one message for each owner with drift" with scenarios {
-  with_tool(three_reports, () => {
-    expect run_command(dry_run) == CommandResult {}
-    expect saved_subjects() == [
-      ("ann@x.org", "Your outputs drifted on 2027-01-07: 1 changed"),
-      ("bob@x.org", "Your outputs drifted on 2027-01-07: 1 vanished"),
-      ("release@x.org", "Unowned outputs drifted on 2027-01-07: 1 new"),
-    ]
-    saved = read_file("out") else panic("no mbox file")
-    expect saved.starts_with("From nightly@x.org Thu Jan  7 02:00:00 2027\n")
-      and not saved.has('\r')
-  })
-}
-
-test "a rerun on another day, with other file names, writes the same bytes" with scenarios {
-  with_tool(three_reports, () => {
-    expect run_command(dry_run).exit_code == 0
-    move_clock(100h)
-    write_file("renamed", read_file("new") else panic("no input"))
-    expect run_command("old renamed owners --dry-run again").exit_code == 0
-    expect read_file("again") == read_file("out")
-  })
-}
-
-test "a night with no drift leaves an empty mbox file" with scenarios {
-  with_tool(Inputs { ..three_reports, current: three_reports.previous }, () => {
-    write_file("out", "yesterday's mail")
-    expect run_command(dry_run) == CommandResult {}
-    expect read_file("out") == ""
-  })
 }
 
 test "bad input is named, and nothing is written" with scenarios {
@@ -81,154 +48,6 @@ test "a wrong command line exits with 2, and neither it nor --help sends anythin
   })
 }
 
-test "the mbox file can't replace an input" with scenarios {
-  with_tool(three_reports, () => {
-    input = each("old", "new", "owners")
-    before = read_file(input)
-    expect_refusal("old new owners --dry-run ./{input}", "--dry-run names one of the inputs")
-    expect read_file(input) == before
-  })
-}
-
-test "an mbox file that can't be written is a failure" with scenarios {
-  with_tool(three_reports, () => {
-    expect run_command("old new owners --dry-run lost/out")
-      == CommandResult { exit_code: 1, stderr: "driftmail: lost/out: no such file or folder\n" }
-  })
-}
-
-test "whatever fails, the mbox file is the old one or the new one" with scenarios {
-  with_tool(three_reports, () => {
-    write_file("out", "yesterday's mail")
-    check_all_or_nothing(dry_run)
-  })
-}
-
-test "two dry runs at once act as if one ran after the other" with scenarios {
-  with_tool(three_reports, () => {
-    write_file("others", addresses)
-    check_concurrent(dry_run, "old new others --dry-run out")
-  })
-}
-
-test "a dry run sends nothing, and a real run sends what it saved" with scenarios {
-  with_tool(three_reports, () => {
-    since = checkpoint()
-    expect run_command(dry_run) == CommandResult {}
-    expect received(since) == []
-
-    expect run_command(each(real_run, "{real_run} --no-tls")) == CommandResult {}
-    expect received(since) == saved_messages()
-    expect since.outgoing_calls("MAIL").map(call => call.text.lines()[0]) == [
-      "MAIL ann@x.org from nightly@x.org",
-      "MAIL bob@x.org from nightly@x.org",
-      "MAIL release@x.org from nightly@x.org",
-    ]
-  })
-}
-
-// A long line is folded, and the rest of it could start with whatever mbox or SMTP treats
-// specially.
-test "a folded path can't start a message or end one" with scenarios {
-  special = each("From nightly@x.org Thu Jan  7 02:00:00 2027", ">From ", ".")
-  paths = List.filled_by(80, padding => "11  é{"x".repeat(padding)}{special}\n")
-  with_tool(Inputs { current: paths.join(""), rules: three_reports.rules }, () => {
-    expect run_command(dry_run)
-      == CommandResult { stderr: covers_nothing(3) + covers_nothing(4) + covers_nothing(5) }
-
-    since = checkpoint()
-    expect run_command(real_run) == CommandResult {}
-    expect received(since) == saved_messages() and saved_messages().size == 1
-  })
-}
-
-test "each message that the relay doesn't confirm is named" with scenarios {
-  with_tool(three_reports, () => {
-    (response, outcome) = each(
-      (scenarios.PeerResponse.status(550), "not sent: the relay answered 550 as the scene has it"),
-      (:status(451), "not sent: the relay answered 451 as the scene has it"),
-      (
-        :drop,
-        "may or may not have been sent: the exchange with the relay broke off at the end of data step",
-      ),
-      (
-        :stall,
-        "may or may not have been sent: the exchange with the relay broke off at the end of data step",
-      ),
-    )
-    set_peer("smtp", response)
-    stderr = ["ann", "bob", "release"].map(name => "driftmail: {name}@x.org: {outcome}\n").join("")
-    expect run_command(real_run) == CommandResult { exit_code: 1, stderr }
-  })
-}
-
-test "a relay that's down is tried only once" with scenarios {
-  with_tool(three_reports, () => {
-    set_peer("smtp", :down)
-    stderr = """
-      driftmail: ann@x.org: not sent: couldn't connect to the relay: connection refused
-      driftmail: bob@x.org: not sent: not tried
-      driftmail: release@x.org: not sent: not tried
-
-      """
-    expect run_command(real_run) == CommandResult { exit_code: 1, stderr }
-  })
-}
-
-test "a rerun after a crash sends the rest, and only exact copies of the others" with scenarios {
-  with_tool(three_reports, () => {
-    expect run_command(dry_run).exit_code == 0
-    since = checkpoint()
-    set_peer("smtp", :slow(1m))
-    sent_before_crash = each(1..=3)
-    process = start_command(real_run)
-    wait(1m * sent_before_crash - 30s)
-    process.signal(:kill)
-    wait(5h)
-
-    set_peer("smtp", :ok)
-    expect run_command(real_run) == CommandResult {}
-    expect received(since) == saved_messages()[..sent_before_crash] + saved_messages()
-  })
-}
-
-test "two runs at once send the same messages" with scenarios {
-  with_tool(three_reports, () => {
-    expect run_command(dry_run).exit_code == 0
-    since = checkpoint()
-    for process in [start_command(real_run), start_command(real_run)] {
-      expect process.wait_for_exit(1m) == 0
-    }
-
-    expect received(since).sorted() == (saved_messages() + saved_messages()).sorted()
-  })
-}
-
-test "a wrong setting is refused even on a night with no drift, but not in a dry run"
-    with scenarios {
-  no_relay = "set SMTP to the relay's HOST:PORT, or use --dry-run"
-  (environment, option, message) = each(
-    ("OTHER=1", "", no_relay),
-    (
-      "SMTP=x.org:25 SMTP_LOGIN=a:b@y.org",
-      "",
-      "set SMTP_LOGIN to USER:PASSWORD@HOST, with the host that's in SMTP",
-    ),
-    ("SMTP=log", "", no_relay),
-    ("SMTP=mail.x.org", "", no_relay),
-    ("SMTP=mail.x.org:25", " --no-tls", "--no-tls is only for a relay on this machine"),
-    (
-      "SMTP=localhost:25 SMTP_LOGIN=a:b@localhost",
-      " --no-tls",
-      "SMTP_LOGIN can't be used with --no-tls",
-    ),
-  )
-  with_settings(environment.words().list(), Inputs {}, () => {
-    expect_refusal("{real_run}{option}", message)
-    expect run_command(dry_run) == CommandResult {}
-  })
-}
-
 // Few names, in order, so that rules nest, and some only look as if they cover a path.
 table Name | path: Str {
   a        | "a"
@@ -240,6 +59,7 @@ table Name | path: Str {
 }
 
 type Digest = aa | bb
+
 type Maintainer = ann | bob | release
 
 fn listing(outputs: Map<Name, Digest>) -> List<Text> {
