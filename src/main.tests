@@ -8,6 +8,7 @@ import ./end_to_end/harness {
   received, saved_messages, saved_subjects, three_reports, tonight, who_run, wins_nothing,
   with_settings, with_tool, write_inputs,
 }
+import ./end_to_end/model_inputs { Digest, Name, listing }
 
 test "bad input is named, and nothing is written" with scenarios {
   with_tool(three_reports, () => {
@@ -45,164 +46,6 @@ test "a wrong command line exits with 2, and neither it nor --help sends anythin
     )
     expect run_command(arguments).exit_code == exit_code
     expect received(since) == [] and read_file("out") is none
-  })
-}
-
-// Few names, in order, so that rules nest, and some only look as if they cover a path.
-table Name | path: Str {
-  a        | "a"
-  a_b      | "a/b"
-  a_b_c    | "a/b/c"
-  a_bc     | "a/bc"
-  ab       | "ab"
-  z        | "z"
-}
-
-type Digest = aa | bb
-
-type Maintainer = ann | bob | release
-
-fn listing(outputs: Map<Name, Digest>) -> List<Text> {
-  outputs.map((name, digest) => "{digest.name}  {name.path}\n")
-}
-
-fn inputs_of(before: Map<Name, Digest>, after: Map<Name, Digest>, rule_lines: [Text]) -> Inputs {
-  Inputs {
-    previous: listing(before).join(""),
-    current: listing(after).join(""),
-    rules: rule_lines.join(""),
-  }
-}
-
-// Names the report that an output belongs in, by the start of its subject and its recipient.
-fn model_report(name: Name, rules: Map<Name, Maintainer>) -> Text {
-  var report = "Unowned release@x.org"
-  for rule in Name.all {
-    if rules.get(rule) is some(maintainer) and "{name.path}/".starts_with("{rule.path}/") {
-      report = "Your {maintainer.name}@x.org"
-    }
-  }
-
-  report
-}
-
-// The old and the new name of each move, in order of the old.
-fn model_moves(
-  before: Map<Name, Digest>,
-  after: Map<Name, Digest>,
-  rules: Map<Name, Maintainer>,
-) -> List<(Name, Name)> {
-  Digest.all
-    .filter_map(digest => {
-      [from] =
-        Name.all.filter(name => before.get(name) == digest and not after.has(name)) else return none
-      [to] =
-        Name.all.filter(name => after.get(name) == digest and not before.has(name)) else return none
-      if model_report(from, rules) == model_report(to, rules) { (from, to) } else { none }
-    })
-    .sorted_by(((from, _)) => from.path)
-}
-
-// Works out the slow way what each report lists.
-fn model(
-  before: Map<Name, Digest>,
-  after: Map<Name, Digest>,
-  rules: Map<Name, Maintainer>,
-) -> Map<Text, List<Text>> {
-  moved = model_moves(before, after, rules)
-  var listed = Map<Text, List<Text>>()
-  for (was_there, is_there) in [(true, true), (true, false), (false, true)] {
-    for name in Name.all {
-      if before.has(name) != was_there or after.has(name) != is_there { continue }
-      if before.get(name) == after.get(name) { continue }
-      if moved.any(((from, to)) => name == from or name == to) { continue }
-
-      edit lines = listed.get_or_insert(model_report(name, rules), [])
-      lines.push("  {name.path}")
-      if before.get(name) is some(digest) { lines.push("    was {digest.name}") }
-      if after.get(name) is some(digest) { lines.push("    now {digest.name}") }
-    }
-  }
-
-  for (from, to) in moved {
-    listed.get_or_insert(model_report(from, rules), [])
-      .append(["  {from.path}", "    to {to.path}"])
-  }
-
-  listed
-}
-
-// The path on a report's line, which is an entry's own or the new one of a move.
-fn path_on(line: Str) -> Text? {
-  if line.starts_with("  ") and line[2] != ' ' {
-    line[2..]
-  } else {
-    try line.strip_prefix("    to ")
-  }
-}
-
-// What a dry run should print, if these rules are on the owner list's lines from `first_line` on.
-fn model_warnings(outputs: [Name], rules: [Name], first_line: Int) -> Text {
-  var warnings = ""
-  for at, rule in rules {
-    if not outputs.any(name => "{name.path}/".starts_with("{rule.path}/")) {
-      warnings.add(covers_nothing(first_line + at))
-    }
-  }
-
-  warnings
-}
-
-// What the subject should count, going by the body's headings, such as `New (2):`.
-fn counts_in(message: Str) -> Text {
-  message.lines()
-    .filter_map(line => {
-      (title, count) = (try line.strip_suffix("):")).cut_text(" (")
-      " {try count} {title.lower_ascii()}"
-    })
-    .join(",")
-}
-
-test "the mail matches a simple model, in whatever order the lines come" (
-  before: Map<Name, Digest>,
-  after: Map<Name, Digest>,
-  rules: Map<Name, Maintainer>,
-) with scenarios {
-  rule_lines = rules.map((name, maintainer) => "{name.path} {maintainer.name}@x.org\n")
-  with_tool(inputs_of(before, after, rule_lines), () => {
-    outputs = before.keys() + after.keys()
-    expect run_command(dry_run)
-      == CommandResult { stderr: model_warnings(outputs, rules.keys(), 3) }
-
-    saved = saved_messages()
-    listed = Map.of(
-      saved,
-      message => (
-        "{header(message, "Subject").cut(' ').0} {header(message, "To")}",
-        message.lines().filter(line => line.starts_with("  ")).map(line => "{line}"),
-      ),
-    )
-    expect listed == model(before, after, rules) and listed.size == saved.size
-    expect Set.of(saved.map(message => header(message, "Message-ID"))).size == saved.size
-
-    // The messages are in order of their first paths.
-    expect listed
-      .map((_, report) => report.filter_map(line => path_on(line)).min() else "")
-      .is_sorted()
-    expect saved.all(message => header(message, "Subject").ends_with(":{counts_in(message)}"))
-
-    since = checkpoint()
-    expect run_command(real_run) == CommandResult {}
-    expect received(since) == saved
-    expect since.outgoing_calls("MAIL").map(call => copy call.text.lines()[0])
-      == saved.map(message => "MAIL {header(message, "To")} from nightly@x.org")
-
-    write_file("old", listing(before).reversed().join("") + last_night)
-    write_file("new", listing(after).reversed().join("") + tonight)
-    write_file("owners", rule_lines.reversed().join("") + addresses)
-    expect run_command("old new owners --dry-run again")
-      == CommandResult { stderr: model_warnings(outputs, rules.keys().reversed(), 1) }
-    expect read_file("again") == read_file("out")
   })
 }
 
@@ -357,19 +200,6 @@ test "a warning has the list's name as it was typed, and counts every line" with
     expect run_command("old new {list} --dry-run out")
       == CommandResult { stderr: covers_nothing(6, list) }
     expect read_file("out") == ""
-  })
-}
-
-test "each line of a rule that covers nothing has its own warning, even if it's repeated" (
-  before: Map<Name, Digest>,
-  after: Map<Name, Digest>,
-  rules: List<Name>,
-) with scenarios {
-  (start, end) = each(("", ""), (`"./`, `/"`))
-  rule_lines = rules.map(name => "{start}{name.path}{end} ann@x.org\n")
-  with_tool(inputs_of(before, after, rule_lines), () => {
-    stderr = model_warnings(before.keys() + after.keys(), rules, 3)
-    expect run_command(dry_run) == CommandResult { stderr }
   })
 }
 
@@ -540,77 +370,6 @@ test "--who exits with 1 if its lines can't be written" with scenarios {
     process = start_command(who_run, has_piped_output: true)
     process.close_output()
     expect process.wait_for_exit(1m) == 1
-  })
-}
-
-// Each rule, with the depth at which it covers each of `Name.all`, or 0. These are worked out by
-// hand, for a, a/b, a/b/c, a/bc, ab and z.
-table ModelRule | written: Str    | depths: [Int; 6] {
-  a             | "a"             | [1, 1, 1, 1, 0, 0]
-  a_b           | "a/b"           | [0, 2, 2, 0, 0, 0]
-  z             | "z"             | [0, 0, 0, 0, 0, 1]
-  a_star        | "match: a*"     | [1, 1, 1, 1, 1, 0]
-  in_a          | "match: a/*"    | [0, 2, 2, 2, 0, 0]
-  second_b      | "match: */b"    | [0, 2, 2, 0, 0, 0]
-  end_b         | "match: **/*b"  | [0, 2, 2, 0, 1, 0]
-  end_c         | "match: **/*c"  | [0, 0, 3, 2, 0, 0]
-  below_a       | "match: a/**/*" | [0, 2, 3, 2, 0, 0]
-}
-
-fn ModelRule.is_pattern(self) -> Bool { @written.starts_with("match:") }
-
-fn ModelRule.address(self) -> Text { "{Maintainer.all[Int(self) % 3].name}@x.org" }
-
-fn model_winner(rules: [ModelRule], output: Name) -> Int? {
-  for depth in [3, 2, 1] {
-    for is_pattern in [false, true] {
-      for at, rule in rules {
-        if rule.depths[Int(output)] == depth and rule.is_pattern() == is_pattern { return at }
-      }
-    }
-  }
-
-  none
-}
-
-test "--who and its warnings match a model, and it names the one report that lists each drift" (
-  before: Map<Name, Digest>,
-  after: Map<Name, Digest>,
-  rules: List<ModelRule>,
-) with scenarios {
-  outputs = Name.all.filter(name => before.has(name) or after.has(name))
-  var stdout = "", stderr = "", drifted = List<(Text, Text)>()
-  for output in outputs {
-    (address, line) = match model_winner(rules, output) {
-      some(at) => (rules[at].address(), "{3 + at}")
-      none => ("release@x.org", "unowned")
-    }
-
-    stdout.add("{address}\t{line}\t{output.path}\n")
-    if before.get(output) != after.get(output) { drifted.push((output.path, address)) }
-  }
-
-  for at, rule in rules {
-    if outputs.all(output => rule.depths[Int(output)] == 0) {
-      stderr.add(covers_nothing(3 + at))
-    } else if rule.is_pattern() and outputs.all(output => model_winner(rules, output) != at) {
-      stderr.add(wins_nothing(3 + at))
-    }
-  }
-
-  rule_lines = rules.map(rule => "{rule.written} {rule.address()}\n")
-  with_tool(inputs_of(before, after, rule_lines), () => {
-    expect run_command(who_run) == CommandResult { stdout, stderr }
-    expect run_command(dry_run) == CommandResult { stderr }
-
-    var reported = List<(Text, Text)>()
-    for message in saved_messages() {
-      for line in message.lines() {
-        if path_on(line) is some(path) { reported.push((path, header(message, "To"))) }
-      }
-    }
-
-    expect reported.sorted() == drifted
   })
 }
 
