@@ -28,6 +28,17 @@ pub const three_reports = Inputs {
   rules: "bin ann@x.org\nlib bob@x.org\ndoc cy@x.org\n",
 }
 
+pub const whole_listing = "aa  bin/a\nbb  lib/b\ncc  lib/c\n"
+
+// Nothing has drifted.
+pub const steady = Inputs {
+  previous: whole_listing,
+  current: whole_listing,
+  rules: "bin ann@x.org\nlib bob@x.org\n",
+}
+
+pub const one_change = Inputs { ..steady, current: "ab  bin/a\nbb  lib/b\ncc  lib/c\n" }
+
 pub fn write_inputs(inputs: Inputs) {
   write_file("old", last_night + inputs.previous)
   write_file("new", tonight + inputs.current)
