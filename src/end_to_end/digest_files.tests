@@ -1,11 +1,50 @@
-// Digest files that are cut short or have a NUL.
-import server/scenarios { CommandResult, checkpoint, run_command, write_file }
+// Digest files that are oddly written, cut short or have a NUL.
+import server/scenarios { CommandResult, checkpoint, read_file, run_command, write_file }
 import ./exact_mail { expect_mail, mbox_entry }
 import ./harness {
   Inputs, dry_run, expect_refusal, header, last_night, one_change, real_run, received,
   saved_messages, saved_subjects, steady, tonight, who_run, whole_listing, with_tool, write_inputs,
 }
 import ./model_inputs { Digest, Name, listing }
+
+test "another way to write the same outputs isn't drift, and the mail has the time in UTC"
+    with scenarios {
+  inputs = Inputs {
+    previous: "ab  bin/a\ncd  lib/b\n01  bin/back\\slash\n",
+    rules: "bin ann@example.org\nlib bob@example.org\n",
+    address_lines: "from: nightly@example.org\nunowned: release@example.org\n",
+  }
+
+  rewritten = """
+    \u{feff}CD *lib/b
+    ab  .//bin/a
+    AB  bin/a
+    \\01  ./bin/back\\\\slash
+    \\02  bin/two\\nlines
+    #time: 2027-01-08T01:30:00+02:00
+
+    """
+  entry = mbox_entry(
+    "ann",
+    "1 new",
+    "ce6b35e0534177e2",
+    "New (1):\n  bin/two\\x0alines\n    now 02",
+  )
+    .replace(" 02:00:00 ", " 23:30:00 ")
+    .replace("2027-01-07T02:00:00Z", "2027-01-07T23:30:00Z")
+  with_tool(inputs, () => {
+    write_file("new", rewritten)
+    expect run_command(dry_run) == CommandResult {} and read_file("out") == entry
+  })
+}
+
+test "a path with two digests is refused, and so is half a line" with scenarios {
+  (current, message) = each(
+    ("01  bin/a\n02  ./bin/a\n", "new:3: bin/a is listed already, with another digest"),
+    ("01  bin/to", "new: the last line has no line ending, so the file may be cut short"),
+  )
+  with_tool(Inputs { ..steady, current }, () => expect_refusal(dry_run, message))
+}
 
 const marked_as_whole = Inputs {
   ..steady,

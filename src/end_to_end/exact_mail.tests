@@ -3,7 +3,8 @@ import codec
 import server/scenarios { CommandResult, checkpoint, read_file, run_command }
 import ./harness { Inputs, dry_run, real_run, received, saved_messages, with_tool }
 
-// The mbox entry for a report to this address at example.org, on the night after `last_night`.
+// The mbox entry for a report to this address at example.org, on the night after `last_night`. The
+// one to "release" is the unowned report.
 pub fn mbox_entry(name: Str, counts: Str, fingerprint: Str, sections: Str) -> Text {
   (outputs, owner, introduction) = if name == "release" {
     ("Unowned", "unowned", "differ between two nightly runs, and have no maintainer")
@@ -35,8 +36,14 @@ pub fn mbox_entry(name: Str, counts: Str, fingerprint: Str, sections: Str) -> Te
 }
 
 // A dry run saves just these entries, and a real run sends their messages.
-pub fn expect_mail(previous: Str, current: Str, rules: Str, entries: [Text]) {
-  address_lines = "from: nightly@example.org\nunowned: release@example.org\n"
+pub fn expect_mail(
+  previous: Str,
+  current: Str,
+  rules: Str,
+  entries: [Text],
+  unowned_to: Str = "release",
+) {
+  address_lines = "from: nightly@example.org\nunowned: {unowned_to}@example.org\n"
   with_tool(Inputs { previous, current, rules, address_lines }, () => {
     expect run_command(dry_run) == CommandResult {} and read_file("out") == entries.join("")
 

@@ -126,6 +126,24 @@ test "each of two maintainers hears of a rename from one's folder to the other's
   })
 }
 
+test "a rename to an unowned path is no move, even if its maintainer gets the unowned report"
+    with scenarios {
+  bobs_sections = "Vanished (1):\n  lib/b\n    was 02\n\nNew (1):\n  lib/a\n    now 01"
+  entries = [
+    mbox_entry("ann", "1 vanished", "85054a26e9172096", "Vanished (1):\n  bin/a\n    was 01"),
+    mbox_entry("bob", "1 vanished, 1 new", "d3088488ded1338e", bobs_sections),
+    mbox_entry("release", "1 new", "5c043a1a0388433f", "New (1):\n  stray\n    now 02")
+      .replace("To: release@", "To: bob@"),
+  ]
+  expect_mail(
+    "01  bin/a\n02  lib/b\n",
+    "01  lib/a\n02  stray\n",
+    "bin ann@example.org\nlib bob@example.org\n",
+    entries,
+    unowned_to: "bob",
+  )
+}
+
 test "a move's paths are escaped as any path is, and a subject can count all four kinds"
     with scenarios {
   previous = "11  bin/a\n22  bin/b\naa  bin/tab\t\nbb  lib/b\n"

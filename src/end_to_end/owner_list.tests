@@ -67,3 +67,16 @@ test "a dry run warns of patterns that cover or win nothing, and a real run does
     expect run_command(real_run) == CommandResult {}
   })
 }
+
+test "warnings come after the checks of the inputs, and before the check of the mbox file"
+    with scenarios {
+  with_tool(Inputs { ..steady, previous: "01  bin/a\n", current: "02  bin/a\n" }, () => {
+    expect_refusal(
+      "new old owners --dry-run out",
+      "the run in new isn't earlier than the one in old",
+    )
+    stderr = covers_nothing(4) + "driftmail: --dry-run names one of the inputs\n"
+    expect run_command("old new owners --dry-run ./owners")
+      == CommandResult { exit_code: 2, stderr }
+  })
+}

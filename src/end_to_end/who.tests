@@ -116,6 +116,27 @@ test "--who prints a dry run's warnings" with scenarios {
   })
 }
 
+test "--who names a pattern's first line, and an address in its first spelling" with scenarios {
+  inputs = unchanged(
+    ["lib/a.so", `the "old" docs/a`, "match:x"],
+    [
+      "match: lib/*.so Ann@example.org",
+      "match: ./lib/*.so ann@example.org",
+      `"the ""old"" docs" ANN@example.org`,
+      "match:x bob@example.org",
+    ],
+  )
+  stdout = """
+    Ann@example.org\t3\tlib/a.so
+    bob@example.org\t6\tmatch:x
+    Ann@example.org\t5\tthe "old" docs/a
+
+    """
+  with_tool(inputs, () => {
+    expect run_command(who_run) == CommandResult { stdout, stderr: wins_nothing(4) }
+  })
+}
+
 test "--who needs no relay, and many stars don't hold it up" with scenarios {
   paths = ["a".repeat(200), "{"d/".repeat(59)}d"]
   rules = ["match: {"*a".repeat(30)}*b ann@x.org", "match: {"**/d/".repeat(25)}e bob@x.org"]
