@@ -3,6 +3,7 @@ part digest_format, proofs/digests
 
 import time
 import ./lines { Line, Mistake }
+import ./spelling { is_one_line, is_usual_spelling, leading_dot_size, name_spelled_by, printable }
 
 // One night's run. `digests` maps the printable path of each output to its lowercase digest.
 pub type Run { pub readonly recorded_at: Moment, pub readonly digests: Map<Text, Text> }
@@ -196,7 +197,7 @@ fn parse_output(line: Line) -> Output {
     name = unescape(name) else fail line.mistake("the path has a backslash that escapes nothing")
   }
 
-  path = printable(name[lines.leading_dot_size(name)..])
+  path = printable(name[leading_dot_size(name)..])
   if path.is_empty() { fail line.mistake("the path is missing") }
   Output { path, digest: digest.utf8_lossy().lower_ascii() }
 }
@@ -221,74 +222,6 @@ fn unescape(written: [u8]) -> List<u8>? {
     } else {
       name.push(written[at])
       at += 1
-    }
-  }
-
-  name
-}
-
-// A file's name can hold any bytes. This spells it as one line that's safe to put in a mail, and
-// spells no two names alike, so the rest of the program can know an output by that spelling.
-fn printable(name: [u8]) -> Text {
-  // The name can be read back from its spelling, so no other name has that spelling.
-  claim name_spelled_by(result) == some(name)
-  claim is_one_line(result)
-
-  var shown = "", at = 0
-  while at < name.size {
-    invariant at <= name.size and name_spelled_by(shown) == some(name[..at]) and is_one_line(shown)
-
-    spec before = shown
-    if name.decode_char(at) is some((char, size)) and not char.is_unsafe_to_print() {
-      if char == '\\' { shown.add(`\\`) } else { shown.push_char(char) }
-      prove if char == '\\' { name[at..at + size] == `\` }
-      prove if char != '\\' { shown == before + name[at..at + size] }
-      prove if char != '\\' {
-        every byte in name[at..at + size] { byte != '\\' and byte >= ' ' }
-      }
-
-      proof if char != '\\' { plain_name_spells_itself(name[at..at + size]) }
-      prove name_spelled_by(shown[before.size..]) == some(name[at..at + size])
-      proof spellings_join(before, shown[before.size..])
-      at += size
-    } else {
-      shown.add("\\x{Int(name[at]).hex(2)}")
-      prove name_spelled_by(shown[before.size..]) == some([name[at]])
-      proof spellings_join(before, shown[before.size..])
-      at += 1
-    }
-  }
-
-  shown
-}
-
-// Returns true if `printable` spells some name this way, so that an output could have this path.
-pub fn could_be_path(path: Text) -> Bool {
-  claim result == is_usual_spelling(path)
-
-  name_behind(path) is some(name) and printable(name) == path
-}
-
-fn name_behind(path: [u8]) -> List<u8>? {
-  claim result == name_spelled_by(path)
-
-  var name = List<u8>(), at = 0
-  while at < path.size {
-    invariant name_spelled_by(path)
-      == if name_spelled_by(path[at..]) is some(rest) { some(name + rest) } else { none }
-
-    if path[at] != '\\' {
-      name.push(path[at])
-      at += 1
-    } else if path.get(at + 1) == '\\' {
-      name.push('\\')
-      at += 2
-    } else {
-      if path.size - at < 4 or path[at + 1] != 'x' { return none }
-      high = try path[at + 2].to_digit(16)
-      low = try path[at + 3].to_digit(16)
-      name.push(u8(16 * high + low))
-      at += 4
     }
   }
 

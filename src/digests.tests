@@ -42,20 +42,6 @@ test "a name with odd bytes is spelled on one line" {
   expect outputs(concat(["aa  caf", [0xe9], "\n"])) == [`caf\xe9=aa`]
 }
 
-// Undoes `printable`, which is only possible if it spells no two names alike.
-fn name_of(shown: [u8]) -> List<u8> {
-  first = shown.first() else return []
-  if first != '\\' { return concat([[first], name_of(shown[1..])]) }
-  if shown[1] == '\\' { return concat([[first], name_of(shown[2..])]) }
-  concat([codec.from_hex(shown[2..4]) else panic("not hex"), name_of(shown[4..])])
-}
-
-test "no two names are spelled alike" (start: List<u8>, end: Text) {
-  name = concat([start, each("", `\`, `\x0a`, "\n"), end])
-  expect name_of(printable(name)) == name
-  expect not printable(name).char_list().any(char => char.is_unsafe_to_print())
-}
-
 test "a line that isn't a digest and a path is refused" {
   line =
     each("aa", "aa x", "aa  ", "aa  ./", "  x", "xyz  x", "SHA256 (x) = aa", `\aa  x\`, `\aa  \t`)
@@ -121,6 +107,6 @@ test "every name that sha256sum writes is read back, with its own digest" (
     .map(pieces => pieces.map(piece => piece.bytes).join(""))
     .filter(name => not name.is_empty())
   listing = spelled.map(name => written(name, codec.hex(name)) + ending).join("")
-  expect parse(header + listing).digests.map((path, digest) => (name_of(path), digest))
+  expect parse(header + listing).digests.map((path, digest) => (spelling.name_of(path), digest))
     == spelled.map(name => (copy name.bytes, codec.hex(name)))
 }

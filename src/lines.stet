@@ -1,4 +1,4 @@
-// What the input files have in common: lines, comments, paths, and how a mistake is reported.
+// What the input files have in common: lines, comments, and how a mistake is reported.
 
 // A mistake in an input file. It has no line number if it's about the file as a whole.
 pub data Mistake { line_number: Int? = none, reason: Text }
@@ -49,13 +49,4 @@ pub fn split(file: [u8]) -> List<Line> {
   }
 
   found
-}
-
-// `find .` starts each path with ./, which doesn't make it another output. This counts any more
-// slashes after that too, as in `.//bin`.
-pub fn leading_dot_size(path: [u8]) -> Size {
-  // Dropping that much never turns a path below this folder into one at the root.
-  claim result <= path.size and path[result..].starts_with("/") == path.starts_with("/")
-
-  if path.starts_with("./") { path.skip(1, "/") } else { 0 }
 }

@@ -4,6 +4,7 @@ import ./digests { Run }
 import ./lines { Line, Mistake }
 import ./pattern_rules { Match, PatternRule, PatternRules }
 import ./patterns
+import ./spelling
 
 pub type Email = Text where smtp.Address.parse(it) is not none
 
@@ -199,7 +200,7 @@ pub fn parse(file: [u8]) -> OwnerList {
 
   // Each rule is spelled as an output's path is. Any other spelling could never match one.
   claim if succeeds {
-    every path, _ in result.rules { digests.is_usual_spelling(path) }
+    every path, _ in result.rules { spelling.is_usual_spelling(path) }
   }
 
   var sender: Email? = none, unowned_to: Email? = none, rules = Map<Text, Rule>()
@@ -319,14 +320,14 @@ fn unquote(line: Line, label: Str) -> Text {
 }
 
 fn parse_path(line: Line, written: Str) -> Text {
-  claim if succeeds { digests.is_usual_spelling(result) }
+  claim if succeeds { spelling.is_usual_spelling(result) }
 
-  path = written[lines.leading_dot_size(written)..].trim_suffix("/")
+  path = written[spelling.leading_dot_size(written)..].trim_suffix("/")
   if path == "" or path == "." {
     fail line.mistake("name a file or a folder (unowned: gets whatever no rule covers)")
   }
 
-  if not digests.could_be_path(path) {
+  if not spelling.could_be_path(path) {
     fail line.mistake(
       `spell the path as a report does, such as \\ for a backslash and \x09 for a tab`
     )

@@ -1,6 +1,7 @@
 // Reads a pattern of the owner list, and finds how deep it reaches into a path.
 import glob
 import ./lines { Line }
+import ./spelling
 
 // The names of a pattern that have no ** between them.
 type Stretch = List<Text>
@@ -52,7 +53,12 @@ const special_to_glob = ascii_set(`\?`)
 fn for_glob(name: Str) -> Text {
   var recoded = "", rest = name
   while rest.bytes.find_in(special_to_glob) is some(at) {
-    (byte, size) = special_at_start(rest[at..])
+    (byte, size) = if rest[at] == '?' {
+      (rest[at], 1)
+    } else {
+      spelling.leading_escape(rest[at..]) else panic("a path is spelled as a report spells it")
+    }
+
     recoded.add(rest[..at])
     recoded.push(16 + byte / 16)
     recoded.push(byte % 16)
@@ -60,13 +66,6 @@ fn for_glob(name: Str) -> Text {
   }
 
   recoded + rest
-}
-
-// Returns the byte that a leading `?`, `\\` or `\xNN` stands for, and the size of that spelling.
-fn special_at_start(text: Str) -> (u8, Size) {
-  if text.starts_with("?") { return ('?', 1) }
-  if text.starts_with(`\\`) { return ('\\', 2) }
-  (u8(text[2..4].parse_digits(16) else panic("a path is spelled as a report spells it")), 4)
 }
 
 spec fn is_at(stretch: [Text], names: [Text], start: Int) -> Bool {

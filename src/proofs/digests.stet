@@ -1,16 +1,5 @@
 part of digests
 
-proof fn plain_name_spells_itself(name: [u8]) {
-  require not name.has('\\')
-  claim name_spelled_by(name) == some(name)
-}
-
-proof fn spellings_join(left: [u8], right: [u8]) {
-  claim if name_spelled_by(left) is some(start) and name_spelled_by(right) is some(end) {
-    name_spelled_by(left + right) == some(start + end)
-  }
-}
-
 proof fn run_has_what_file_gives(file: [u8], name: [u8], digest: Text) {
   claim if parse(file) returns run and printable(name) returns path {
     (run.digests.get(path) == digest) == gives(file, name, digest)
