@@ -1,9 +1,9 @@
 // Hands a run's messages to an SMTP relay. outcomes.stet has what each of its replies leads to.
 import tasks
 import server/mail
+import ./emails
 import ./messages { Message }
 import ./outcomes { Attempt, Connection }
-import ./owners
 
 // Each unanswered message can cost minutes, so the run ends after this many in a row.
 const max_unanswered = 3
@@ -162,8 +162,8 @@ fn try_once(edit session: mail.Session, message: Message, connection: Connection
 
   started_at = Clock.monotonic()
   sent = session.send_raw(
-    owners.address(message.sender),
-    [owners.address(message.recipient)],
+    emails.address(message.sender),
+    [emails.address(message.recipient)],
     mail.RawOptions {},
     (edit body) => {
       // Its text is written whole, once, or else the mail is given up.

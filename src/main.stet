@@ -11,6 +11,7 @@ import ./digests
 import ./lines { Mistake }
 import ./mbox_file
 import ./messages { Message }
+import ./owner_file
 import ./owners
 import ./warnings
 import ./who
@@ -65,7 +66,7 @@ fn read_inputs(options: Options) -> Inputs {
             and not (last_night.has(0) or tonight.has(0))
             and (not options.require_end
               or digests.has_end_line(last_night) and digests.has_end_line(tonight))
-            and owners.parse(rules) returns owner_list
+            and owner_file.parse(rules) returns owner_list
             and previous.recorded_at < current.recorded_at
             and identical(result, Inputs { previous, current, owner_list })
         }
@@ -75,7 +76,7 @@ fn read_inputs(options: Options) -> Inputs {
 
   previous = load_run(options.previous, options.require_end)
   current = load_run(options.current, options.require_end)
-  owner_list = load(options.owner_list, owners.parse)
+  owner_list = load(options.owner_list, owner_file.parse)
 
   // Swapped files would report every change backward, and the same file twice would hide them all.
   if previous.recorded_at >= current.recorded_at {

@@ -7,7 +7,8 @@ import smtp
 import time
 import ./digests { Run }
 import ./drift { Drift }
-import ./owners { Email, Owner, OwnerList }
+import ./emails { Email }
+import ./owners { Owner, OwnerList }
 import ./reports { Report }
 import ./wording
 
@@ -17,8 +18,8 @@ pub data Message { sender: Email, recipient: Email, date: Moment, id: Text, text
 // The mail that a message stands for: one recipient, one plain text, and nothing else.
 spec fn mail_of(message: Message, subject: Text, body: Text) -> smtp.Mail {
   smtp.Mail {
-    sender: smtp.Mailbox { name: "", address: owners.address(message.sender) },
-    to: [smtp.Mailbox { name: "", address: owners.address(message.recipient) }],
+    sender: smtp.Mailbox { name: "", address: emails.address(message.sender) },
+    to: [smtp.Mailbox { name: "", address: emails.address(message.recipient) }],
     subject,
     text: body,
     headers: [smtp.Header { name: "Auto-Submitted", value: "auto-generated" }],
@@ -106,8 +107,8 @@ fn write(
   fingerprint = codec.hex(sha256.sha256("{owner_list.sender}\n{recipient}\n{body}")[..8])
   id = identifier(report.owner, "{time.date(run_at)}.{fingerprint}@{domain_of(owner_list.sender)}")
   mail = smtp.Mail {
-    sender: smtp.Mailbox { name: "", address: owners.address(owner_list.sender) },
-    to: [smtp.Mailbox { name: "", address: owners.address(recipient) }],
+    sender: smtp.Mailbox { name: "", address: emails.address(owner_list.sender) },
+    to: [smtp.Mailbox { name: "", address: emails.address(recipient) }],
     subject: wording.subject(report, run_at),
     text: body,
     headers: [smtp.Header { name: "Auto-Submitted", value: "auto-generated" }],

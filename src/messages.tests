@@ -1,4 +1,5 @@
 import ./fixtures { run_of }
+import ./owner_file
 
 const usual_owners = "from: nightly@x.org\nunowned: ann@x.org\na ann@x.org\nb bob@x.org\n"
 
@@ -7,7 +8,7 @@ fn composed(
   owner_list: Str = usual_owners,
   at: Str = "2027-01-07T02:00:00Z",
 ) -> List<Message> {
-  compose(run_of("", at: "1970-01-01T00:00:00Z"), run_of(listing, at), owners.parse(owner_list))
+  compose(run_of("", at: "1970-01-01T00:00:00Z"), run_of(listing, at), owner_file.parse(owner_list))
 }
 
 // If this text changes, a rerun after an upgrade no longer matches the mail that was sent before.

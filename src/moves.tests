@@ -1,10 +1,11 @@
 import ./fixtures { run_of }
+import ./owner_file
 
 // Bob also gets the unowned report. Ann has a rule and a pattern.
 const rules = "from: n@x.org\nunowned: bob@x.org\na ann@x.org\nb bob@x.org\nmatch: c* ANN@x.org\n"
 
 fn merged(previous: Str, current: Str) -> List<Drift> {
-  compare(run_of(previous), run_of(current), owners.parse(rules))
+  compare(run_of(previous), run_of(current), owner_file.parse(rules))
 }
 
 fn expect_no_move(previous: Str, current: Str) {

@@ -1,6 +1,6 @@
 // Holds the owner list's patterns, and finds those that cover a path without trying them all.
-import ./owners { Rule }
 import ./patterns { Pattern }
+import ./rules { Match, Rule }
 
 pub data PatternRule { pattern: Pattern, rule: Rule }
 
@@ -18,9 +18,6 @@ pub type PatternRules {
   claim every prefix, positions in @by_prefix {
     every at in positions { at < @all.size and @all[at].pattern.prefix.bytes == prefix }
   }
-
-// A rule that covers a path, and how many names deep it reaches into that path.
-pub data Match { rule: Rule, depth: Size }
 
 pub fn PatternRules.new() -> PatternRules {
   PatternRules { all: [], by_prefix: Map(), prefix_sizes: [] }

@@ -1,10 +1,11 @@
 import ./fixtures { run_of }
+import ./owner_file
 
 fn grouped(previous: Str, current: Str) -> List<(Owner, List<Text>)> {
   reports = group(
     run_of(previous),
     run_of(current),
-    owners.parse("from: n@x.org\nunowned: ann@x.org\na ann@x.org\nb bob@x.org\nc ANN@x.org\n"),
+    owner_file.parse("from: n@x.org\nunowned: ann@x.org\na ann@x.org\nb bob@x.org\nc ANN@x.org\n"),
   )
   reports.map(report => (report.owner, report.entries.map(entry => entry.path)))
 }

@@ -1,11 +1,12 @@
 import ./fixtures { run_of }
+import ./owner_file
 
 // The rules start on line 3.
 fn warned(previous: Str, current: Str, rules: Str) -> List<(Int, Problem)> {
   found = find(
     run_of(previous),
     run_of(current),
-    owners.parse("from: n@x.org\nunowned: r@x.org\n{rules}"),
+    owner_file.parse("from: n@x.org\nunowned: r@x.org\n{rules}"),
   )
   found.map(warning => (warning.line_number, warning.problem))
 }
