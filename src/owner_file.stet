@@ -1,14 +1,15 @@
 // Reads the owner list.
 import ./emails { Email }
 import ./lines { Line, Mistake }
-import ./owners { OwnerList, RuleLine }
-import ./pattern_rules { PatternRules }
+import ./owners { OwnerList }
+import ./pattern_rules { PatternRule, PatternRules }
 import ./patterns
+import ./plain_rules { PlainRules }
 import ./rules { Rule }
 import ./spelling
 
 spec fn has_maintainer(list: OwnerList, email: Email) -> Bool {
-  (any _, rule in list.rules { rule.maintainer == email })
+  (any _, rule in list.plain_rules.by_path { rule.maintainer == email })
     or any entry in list.pattern_rules.all { entry.rule.maintainer == email }
 }
 
@@ -26,22 +27,21 @@ pub fn parse(file: [u8]) -> OwnerList {
 
   // Each rule is spelled as an output's path is. Any other spelling could never match one.
   claim if succeeds {
-    every path, _ in result.rules { spelling.is_usual_spelling(path) }
+    every path, _ in result.plain_rules.by_path { spelling.is_usual_spelling(path) }
   }
 
-  var sender: Email? = none, unowned_to: Email? = none, rules = Map<Text, Rule>()
-  var rule_lines = List<RuleLine>()
-  var with_patterns = PatternRules.new(), seen_patterns = Map<Text, Rule>()
+  var sender: Email? = none, unowned_to: Email? = none
+  var by_path = Map<Text, Rule>(), by_pattern = Map<Text, PatternRule>()
 
   // A maintainer whose address is written in different cases still gets just one mail.
   var first_spellings = Map<Text, Email>()
   for line in lines.split(file) {
     invariant every lowercase, first in first_spellings { lowercase == first.lower_ascii() }
-    invariant every _, known in rules {
+    invariant every _, known in by_path {
       first_spellings.get(known.maintainer.lower_ascii()) == known.maintainer
     }
 
-    invariant every known in with_patterns.all {
+    invariant every _, known in by_pattern {
       first_spellings.get(known.rule.maintainer.lower_ascii()) == known.rule.maintainer
     }
 
@@ -58,12 +58,18 @@ pub fn parse(file: [u8]) -> OwnerList {
       rule = Rule { line_number: line.number, maintainer }
       if after_match(label) is some(written) {
         text = parse_pattern_text(line, written)
-        with_patterns.add(patterns.parse(line, text), rule)
-        assign(edit seen_patterns, line, text, rule)
+        if edit by_pattern.get(text) is some(first) {
+          repeat(edit first.rule, line, text, maintainer)
+        } else {
+          by_pattern[text] = PatternRule { pattern: patterns.parse(line, text), rule }
+        }
       } else {
         path = parse_plain_path(line, label)
-        assign(edit rules, line, path, rule)
-        rule_lines.push(RuleLine { number: line.number, path })
+        if edit by_path.get(path) is some(first) {
+          repeat(edit first, line, path, maintainer)
+        } else {
+          by_path[path] = rule
+        }
       }
     }
   }
@@ -72,18 +78,18 @@ pub fn parse(file: [u8]) -> OwnerList {
     sender: sender else fail missing("the sender", "from: nightly@example.org"),
     unowned_to: unowned_to
       else fail missing("the address for unowned paths", "unowned: release@example.org"),
-    rules,
-    rule_lines,
-    pattern_rules: with_patterns,
+    plain_rules: PlainRules { by_path },
+    pattern_rules: PatternRules(by_pattern.values()),
   }
 }
 
-// A path or a pattern may be repeated for the same maintainer, and then keeps its first line.
-fn assign(edit rules: Map<Text, Rule>, line: Line, text: Str, rule: Rule) {
-  first = rules.get_or_insert(text, rule)
-  if first.maintainer != rule.maintainer {
+// A path or a pattern may be repeated, but only for the same maintainer.
+fn repeat(edit first: Rule, line: Line, text: Str, maintainer: Email) {
+  if first.maintainer != maintainer {
     fail line.mistake("{text} already belongs to {first.maintainer}")
   }
+
+  first.repeated_on.push(line.number)
 }
 
 fn missing(what: Str, example: Str) -> Mistake {

@@ -11,7 +11,7 @@ fn mistake_in(file: [u8]) -> Mistake? {
 test "reads the sender, the address for unowned paths and the rules" {
   list = parse("# owners\r\n{header}\n  ./bin/ \t ann@x.org \r\nREADME bob@x.org")
   expect list.sender == "nightly@x.org" and list.unowned_to == "release@x.org"
-  expect list.rules.map((path, rule) => "{path}={rule.maintainer}")
+  expect list.plain_rules.by_path.map((path, rule) => "{path}={rule.maintainer}")
     == ["bin=ann@x.org", "README=bob@x.org"]
 }
 
@@ -126,8 +126,9 @@ test "a line is refused, or else it's a rule for just the path that it writes" (
   quote = each("", "\"")
   written = quote + pieces.map(piece => piece.text).join("") + quote
   list = parse("{header}{written}{each(" ", "\t", " \t ")}ann@x.org\n") catch _ { return }
-  [path] = list.rules.keys() else panic("expected one rule")
-  expect ways_to_write(path).has(written.trim()) and list.rules.get(path)?.maintainer == "ann@x.org"
+  [path] = list.plain_rules.by_path.keys() else panic("expected one rule")
+  expect ways_to_write(path).has(written.trim())
+    and list.plain_rules.by_path.get(path)?.maintainer == "ann@x.org"
 }
 
 test "a pattern is written as a rule's path is" {

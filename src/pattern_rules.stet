@@ -19,14 +19,23 @@ pub type PatternRules {
     every at in positions { at < @all.size and @all[at].pattern.prefix.bytes == prefix }
   }
 
-pub fn PatternRules.new() -> PatternRules {
-  PatternRules { all: [], by_prefix: Map(), prefix_sizes: [] }
+pub fn PatternRules.new(take entries: List<PatternRule>) -> PatternRules {
+  claim result.all == old entries
+
+  var indexed = PatternRules { all: [], by_prefix: Map(), prefix_sizes: [] }
+  for at, entry in take entries {
+    invariant indexed.all == (old entries)[..at]
+
+    indexed.add(entry)
+  }
+
+  indexed
 }
 
-pub fn PatternRules.add(edit self, take pattern: Pattern, take rule: Rule) {
-  @by_prefix.get_or_insert(pattern.prefix.bytes, []).push(@all.size)
-  @prefix_sizes.push_unique(pattern.prefix.size)
-  @all.push(PatternRule { pattern, rule })
+fn PatternRules.add(edit self, take entry: PatternRule) {
+  @by_prefix.get_or_insert(entry.pattern.prefix.bytes, []).push(@all.size)
+  @prefix_sizes.push_unique(entry.pattern.prefix.size)
+  @all.push(entry)
 }
 
 // These are just the patterns that cover the path, each with its depth.

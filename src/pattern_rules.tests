@@ -22,11 +22,16 @@ test "the patterns that are found are those that trying each would find" (
   written: List<Names>,
   names: Names,
 ) {
-  var rules = PatternRules.new()
+  var entries = List<PatternRule>()
   for number, pattern_names in written {
     pattern = patterns.parse(Line { number, bytes: [] }, joined(pattern_names)) catch _ { continue }
-    rules.add(pattern, Rule { line_number: number, maintainer: "ann@x.org" })
+    entries.push(PatternRule {
+      pattern,
+      rule: Rule { line_number: number, maintainer: "ann@x.org" },
+    })
   }
+
+  rules = PatternRules(entries)
 
   // A pattern's own text is a path that it covers.
   for path in [joined(names)] + written.map(joined) {

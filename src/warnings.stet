@@ -1,6 +1,8 @@
 // Finds the lines of the owner list that do nothing for the outputs of two runs.
 import ./digests { Run }
 import ./owners { OwnerList }
+import ./plain_rules { PlainRules, covers }
+import ./rules { Rule }
 
 pub table Problem | message: Str {
   covers_nothing  | "the rule covers no output"
@@ -11,36 +13,97 @@ pub data Warning { line_number: Int, problem: Problem }
 
 // The result is in the list's order.
 pub fn find(previous: Run, current: Run, owner_list: OwnerList) -> List<Warning> {
-  var found = owner_list.unused_rules(previous, current)
-    .map(rule => Warning { line_number: rule.number, problem: :covers_nothing })
-  found.append(for_patterns(previous, current, owner_list))
+  usage = usage_in(previous, current, owner_list)
+  var found = List<Warning>()
+  for rule in usage.unused_rules.by_path.values() + usage.unused_patterns.values() {
+    for line_number in rule.all_lines() {
+      found.push(Warning { line_number, problem: :covers_nothing })
+    }
+  }
+
+  for entry in owner_list.pattern_rules.all {
+    if usage.unused_patterns.has(entry.rule.line_number) { continue }
+    for line_number in entry.rule.all_lines() {
+      if not usage.winning_lines.has(line_number) {
+        found.push(Warning { line_number, problem: :wins_nothing })
+      }
+    }
+  }
+
   found.sort_by_int(warning => warning.line_number)
   found
 }
 
-// The lines of the patterns that have covered an output so far, and of the rules that have won one.
-type Usage { covering: Set<Int> = Set(), winning: Set<Int> = Set() }
+// Every rule and pattern starts as unused, and each output crosses off those that cover it, whether
+// it drifted or not, and whichever of them wins it.
+type Usage {
+  unused_rules: PlainRules,
+  unused_patterns: Map<Int, Rule>,  // by first line
+  winning_lines: Set<Int> = Set(),  // of the outputs that a pattern covers
+}
 
-fn for_patterns(previous: Run, current: Run, owner_list: OwnerList) -> List<Warning> {
-  if owner_list.pattern_rules.all.is_empty() { return [] }
+spec fn covers_an_output(rule: Str, run: Run) -> Bool {
+  any path, _ in run.digests { covers(rule, path) }
+}
 
-  var usage = Usage {}
-  for path, _ in previous.digests { usage.add(owner_list, path) }
-  for path, _ in current.digests {
-    if not previous.digests.has(path) { usage.add(owner_list, path) }
+fn usage_in(previous: Run, current: Run, owner_list: OwnerList) -> Usage {
+  // The plain rules that are left are just those that cover no output in either run.
+  claim every rule: Text {
+    result.unused_rules.by_path.get(rule)
+      == if covers_an_output(rule, previous) or covers_an_output(rule, current) {
+        none
+      } else {
+        owner_list.plain_rules.by_path.get(rule)
+      }
   }
 
-  owner_list.pattern_rules.all.filter_map(entry => usage.warning_for(entry.rule.line_number))
+  patterns = owner_list.pattern_rules.all
+  var usage = Usage {
+    unused_rules: owner_list.plain_rules,
+    unused_patterns: Map.of(patterns, entry => (entry.rule.line_number, entry.rule)),
+  }
+
+  spec all = owner_list.plain_rules.by_path
+  for path, _ in previous.digests {
+    invariant every rule: Text {
+      usage.unused_rules.by_path.get(rule)
+        == if any done, _ in previous.digests { not _rest.has(done) and covers(rule, done) } {
+          none
+        } else {
+          all.get(rule)
+        }
+    }
+
+    usage.add(owner_list, path)
+  }
+
+  for path, _ in current.digests {
+    invariant every rule: Text {
+      usage.unused_rules.by_path.get(rule)
+        == if covers_an_output(rule, previous)
+            or (any done, _ in current.digests { not _rest.has(done) and covers(rule, done) }) {
+              none
+            } else {
+              all.get(rule)
+            }
+    }
+
+    // Asking whether a path has been seen is only quicker than going over it if there are patterns.
+    if patterns.is_empty() or not previous.digests.has(path) { usage.add(owner_list, path) }
+  }
+
+  usage
 }
 
 fn Usage.add(edit self, owner_list: OwnerList, path: Str) {
-  matches = owner_list.pattern_rules.covering(path)
-  for found in matches { @covering.add(found.rule.line_number) }
-  if owner_list.winner_among(path, matches) is some(rule) { @winning.add(rule.line_number) }
-}
+  claim every rule: Text {
+    @unused_rules.by_path.get(rule)
+      == if covers(rule, path) { none } else { (old @unused_rules).by_path.get(rule) }
+  }
 
-fn Usage.warning_for(self, line_number: Int) -> Warning? {
-  if not @covering.has(line_number) { return Warning { line_number, problem: :covers_nothing } }
-  if not @winning.has(line_number) { return Warning { line_number, problem: :wins_nothing } }
-  none
+  @unused_rules.remove_covering(path)
+  matches = owner_list.pattern_rules.covering(path)
+  if matches.is_empty() { return }
+  for found in matches { _ = @unused_patterns.swap_remove(found.rule.line_number) }
+  if owner_list.winner_among(path, matches) is some(rule) { @winning_lines.add(rule.line_number) }
 }
