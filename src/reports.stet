@@ -56,36 +56,11 @@ pub fn group(previous: Run, current: Run, owner_list: OwnerList) -> List<Report>
   claim every at in 1..result.size { starts_before(result[at - 1], result[at]) }
 
   drifted = moves.compare(previous, current, owner_list)
-  var found = split_by_owner(drifted, owner_list)
+  by_owner = drifted.group_by(entry => owner_list.owner_of(entry.path))
+  var found = by_owner.map((owner, entries) => Report { owner, entries })
+  proof grouping_shares_out(drifted, owner_list, by_owner, found)
   sort_by_first_path(edit found)
   found
-}
-
-// Each entry is in a report, and the reports have no others.
-spec fn hold_just(reports: [Report], drifted: [Drift]) -> Bool {
-  (every entry in drifted { reports.any(report => report.entries.has(entry)) })
-    and every report in reports {
-      every entry in report.entries { drifted.has(entry) }
-    }
-}
-
-fn split_by_owner(drifted: [Drift], owner_list: OwnerList) -> List<Report> {
-  proved require is_in_path_order(drifted) and repeats_no_path(drifted)
-  claim hold_just(result, drifted) and result.all_distinct(report => report.owner)
-  claim every report in result {
-    report.entries.size > 0 and is_in_path_order(report.entries) and repeats_no_path(report.entries)
-  }
-
-  claim every report in result {
-    every entry in report.entries { owner_list.owner_of(entry.path) == report.owner }
-  }
-
-  by_owner = drifted.group_by(entry => owner_list.owner_of(entry.path))
-  prove every owner, entries in by_owner { is_in_path_order(entries) } by {
-    filter_keeps_order(drifted, entry => owner_list.owner_of(entry.path) == owner)
-  }
-
-  by_owner.map((owner, entries) => Report { owner, entries })
 }
 
 spec fn share_no_path(reports: [Report]) -> Bool {
