@@ -46,6 +46,7 @@ pub fn PlainRules.remove_covering(edit self, path: Str) {
     @by_path.get(rule) == if covers(rule, path) { none } else { (old @by_path).get(rule) }
   }
 
+  if @by_path.is_empty() { return }
   for end in 0..path.size + 1 {
     invariant every rule: Text {
       @by_path.get(rule)

@@ -102,6 +102,7 @@ fn Usage.add(edit self, owner_list: OwnerList, path: Str) {
   }
 
   @unused_rules.remove_covering(path)
+  if owner_list.pattern_rules.all.is_empty() { return }
   matches = owner_list.pattern_rules.covering(path)
   if matches.is_empty() { return }
   for found in matches { _ = @unused_patterns.swap_remove(found.rule.line_number) }
