@@ -2,10 +2,7 @@
 // owns what.
 import cli
 import io
-import settings
 import system
-import tls { Tls }
-import server/mail
 import ./delivery
 import ./digests
 import ./lines { Mistake }
@@ -13,6 +10,7 @@ import ./mbox_file
 import ./messages { Message }
 import ./owner_file
 import ./owners
+import ./relay_settings
 import ./warnings
 import ./who
 
@@ -142,46 +140,10 @@ fn save_mbox(options: Options, mbox: Path, batch: [Message]) {
   }
 }
 
-// The TLS library reads this setting by itself, but not until the first handshake. The roots that
-// are loaded here aren't given to the relay, since they would replace those in SSL_CERT_DIR.
-fn has_usable_roots() -> Bool {
-  setting = settings.path("SSL_CERT_FILE") catch _ { return false }
-  file = setting else return true
-  Tls.load_trust(file) is :ok(_)
-}
-
-fn configured_relay(no_tls: Bool) -> mail.Relay {
-  // The library would also take SMTP=log, and a run would then succeed with nothing sent.
-  address = settings.peer("SMTP") catch _ { none }
-  if address is none {
-    fail Failure.bad_input("set SMTP to the relay's HOST:PORT, or use --dry-run")
-  }
-
-  has_login = settings.has("SMTP_LOGIN")
-  if no_tls {
-    if has_login {
-      fail Failure.bad_input("SMTP_LOGIN can't be used with --no-tls")
-    }
-
-    return mail.relay_plain("SMTP") catch _ {
-      fail Failure.bad_input("--no-tls is only for a relay on this machine")
-    }
-  }
-
-  if not has_usable_roots() {
-    fail Failure.bad_input("SSL_CERT_FILE doesn't name a readable file of certificates")
-  }
-
-  relay = mail.relay("SMTP") catch e { fail Failure.bad_input(e.operator_message()) }
-  if not has_login { return relay }
-  relay.with_login_from_env("SMTP_LOGIN") catch _ {
-    fail Failure.bad_input("set SMTP_LOGIN to USER:PASSWORD@HOST, with the host that's in SMTP")
-  }
-}
-
 // The settings are checked even when there's no mail, so a mistake shows before it matters.
-fn send(options: Options, batch: [Message]) {
-  is_all_accepted = delivery.send_all(configured_relay(options.no_tls), batch, complain)
+fn mail_batch(options: Options, batch: [Message]) {
+  relay = relay_settings.read(options.no_tls) catch wrong { fail Failure.bad_input(wrong.reason) }
+  is_all_accepted = delivery.send_all(relay, batch, complain)
   if not is_all_accepted { fail Failure.not_sent }
 }
 
@@ -214,11 +176,11 @@ fn run(options: Options) {
   }
 
   // A dry run sends nothing.
-  claim if options.dry_run is not none { send never called }
-  claim never uses network except [send]
+  claim if options.dry_run is not none { mail_batch never called }
+  claim never uses network except [mail_batch]
 
   // --who sends nothing, and saves nothing.
-  claim if options.who { send never called and save_mbox never called }
+  claim if options.who { mail_batch never called and save_mbox never called }
   claim never uses files except [files.read, save_mbox]
 
   if options.who { return print_owners(options) }
@@ -226,7 +188,7 @@ fn run(options: Options) {
   if options.dry_run is some(mbox) {
     save_mbox(options, mbox.path(), batch)
   } else {
-    send(options, batch)
+    mail_batch(options, batch)
   }
 }
 
@@ -242,7 +204,7 @@ fn main() -> u8 {
 
   // It goes through its messages once, and has no other way to send any.
   claim delivery.send_all.calls.size <= 1
-  claim never uses network except [delivery.send_all, configured_relay]
+  claim never uses network except [delivery.send_all, relay_settings.read]
 
   // With 2, nothing was sent or written.
   claim if result == 2 {
