@@ -83,43 +83,31 @@ fn read_inputs(options: Options) -> Inputs {
     )
   }
 
-  // A real run doesn't warn, since a rule's folder may not be built yet.
-  if options.dry_run is not none or options.who {
-    for warning in warnings.find(previous, current, owner_list) {
-      place = "{options.owner_list.text()}:{warning.line_number}"
-      complain("{place}: warning: {warning.problem.message}")
-    }
-  }
-
   Inputs { previous, current, owner_list }
 }
 
-fn read_messages(options: Options) -> List<Message> {
-  claim if succeeds {
-    any read_inputs(given) returned inputs {
-      given == options
-        and result == messages.compose(inputs.previous, inputs.current, inputs.owner_list)
-    }
+fn print_warnings(list_file: cli.File, inputs: Inputs) {
+  for warning in warnings.find(inputs.previous, inputs.current, inputs.owner_list) {
+    complain("{list_file.text()}:{warning.line_number}: warning: {warning.problem.message}")
   }
-
-  inputs = read_inputs(options)
-  messages.compose(inputs.previous, inputs.current, inputs.owner_list)
 }
 
-fn print_owners(options: Options) {
+fn print_owners(inputs: Inputs) {
   claim if succeeds {
-    any read_inputs(given) returned inputs {
-      given == options
-        and io.printed() == who.listing(inputs.previous, inputs.current, inputs.owner_list).bytes
-    }
+    io.printed() == who.listing(inputs.previous, inputs.current, inputs.owner_list).bytes
   }
-
-  inputs = read_inputs(options)
 
   // Other ways to print would choose their own exit code if the output were lost.
   io.write_stdout(who.listing(inputs.previous, inputs.current, inputs.owner_list)) catch e {
     fail Failure.not_written(e.unquoted())
   }
+}
+
+// This takes the inputs, so that their memory is free before the messages are saved or sent.
+fn compose_batch(take inputs: Inputs) -> List<Message> {
+  claim result == messages.compose(inputs.previous, inputs.current, inputs.owner_list)
+
+  messages.compose(inputs.previous, inputs.current, inputs.owner_list)
 }
 
 fn save_mbox(options: Options, mbox: Path, batch: [Message]) {
@@ -147,10 +135,15 @@ fn mail_batch(options: Options, batch: [Message]) {
   if not is_all_accepted { fail Failure.not_sent }
 }
 
+// These inputs were read from the files that these options name.
+spec fn was_read(options: Options, inputs: Inputs) -> Bool {
+  any read_inputs(given) returned found { given == options and identical(found, inputs) }
+}
+
 // The messages were composed from these options' files, and all of them went where the options say.
 spec fn is_delivered(options: Options) -> Bool {
-  any read_messages(given) returned batch {
-    given == options
+  any compose_batch(inputs) returned batch {
+    was_read(options, inputs)
       and if options.dry_run is some(mbox) {
         any save_mbox(_, path, saved) returned _ { path == mbox.path() and saved == batch }
       } else {
@@ -161,7 +154,7 @@ spec fn is_delivered(options: Options) -> Bool {
 
 spec fn is_done(options: Options) -> Bool {
   if options.who {
-    any print_owners(given) returned _ { given == options }
+    any print_owners(inputs) returned _ { was_read(options, inputs) }
   } else {
     is_delivered(options)
   }
@@ -172,7 +165,7 @@ fn run(options: Options) {
 
   // Even a run that fails sends only what came of inputs that passed their checks.
   claim before delivery.send_all(_, sent, _) {
-    any read_messages(given) returned batch { given == options and sent == batch }
+    any compose_batch(inputs) returned batch { was_read(options, inputs) and sent == batch }
   }
 
   // A dry run sends nothing.
@@ -183,8 +176,13 @@ fn run(options: Options) {
   claim if options.who { mail_batch never called and save_mbox never called }
   claim never uses files except [files.read, save_mbox]
 
-  if options.who { return print_owners(options) }
-  batch = read_messages(options)
+  inputs = read_inputs(options)
+
+  // A real run doesn't warn, since a rule's folder may not be built yet.
+  if options.who or options.dry_run is not none { print_warnings(options.owner_list, inputs) }
+  if options.who { return print_owners(inputs) }
+
+  batch = compose_batch(inputs)
   if options.dry_run is some(mbox) {
     save_mbox(options, mbox.path(), batch)
   } else {
