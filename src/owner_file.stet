@@ -59,14 +59,14 @@ pub fn parse(file: [u8]) -> OwnerList {
       if after_match(label) is some(written) {
         text = parse_pattern_text(line, written)
         if edit by_pattern.get(text) is some(first) {
-          repeat(edit first.rule, line, text, maintainer)
+          add_repeat(edit first.rule, line, text, maintainer)
         } else {
           by_pattern[text] = PatternRule { pattern: patterns.parse(line, text), rule }
         }
       } else {
         path = parse_plain_path(line, label)
         if edit by_path.get(path) is some(first) {
-          repeat(edit first, line, path, maintainer)
+          add_repeat(edit first, line, path, maintainer)
         } else {
           by_path[path] = rule
         }
@@ -84,7 +84,7 @@ pub fn parse(file: [u8]) -> OwnerList {
 }
 
 // A path or a pattern may be repeated, but only for the same maintainer.
-fn repeat(edit first: Rule, line: Line, text: Str, maintainer: Email) {
+fn add_repeat(edit first: Rule, line: Line, text: Str, maintainer: Email) {
   if first.maintainer != maintainer {
     fail line.mistake("{text} already belongs to {first.maintainer}")
   }
