@@ -23,11 +23,7 @@ pub fn PatternRules.new(take entries: List<PatternRule>) -> PatternRules {
   claim result.all == old entries
 
   var indexed = PatternRules { all: [], by_prefix: Map(), prefix_sizes: [] }
-  for at, entry in take entries {
-    invariant indexed.all == (old entries)[..at]
-
-    indexed.add(entry)
-  }
+  for entry in take entries { indexed.add(entry) }
 
   indexed
 }

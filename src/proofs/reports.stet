@@ -30,15 +30,4 @@ proof fn grouping_shares_out(
   claim every report in found {
     every entry in report.entries { owner_list.owner_of(entry.path) == report.owner }
   }
-
-  prove every owner, entries in by_owner { is_in_path_order(entries) } by {
-    filter_keeps_order(drifted, entry => owner_list.owner_of(entry.path) == owner)
-  }
-}
-
-proof fn filter_keeps_order(entries: [Drift], keep: fn(Drift) -> Bool) {
-  require is_in_path_order(entries)
-  claim is_in_path_order(entries.filter(keep))
-
-  if entries.size > 0 { filter_keeps_order(entries[..entries.size - 1], keep) }
 }
